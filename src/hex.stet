@@ -12,8 +12,14 @@ pub table Heading | q: Int | r: Int {
   north_east      | 1      | -1
 }
 
+// The distance for claims to use, since it can't overflow. Each step changes two of the three axes.
+pub spec fn Cell.steps_to(self, other: Cell) -> Int {
+  ((other.q - @q).abs() + (other.r - @r).abs() + (other.q + other.r - @q - @r).abs()) / 2
+}
+
 // Returns the number of kilometres between two cells.
 pub fn Cell.distance(self, other: Cell) -> Int {
+  claim result == @steps_to(other)
   claim result >= 0
   claim (result == 0) == (self == other)
 
@@ -23,7 +29,7 @@ pub fn Cell.distance(self, other: Cell) -> Int {
 }
 
 pub fn Cell.step(self, heading: Heading) -> Cell {
-  claim @distance(result) == 1
+  claim @steps_to(result) == 1
 
   Cell { q: @q + heading.q, r: @r + heading.r }
 }
@@ -32,7 +38,7 @@ pub fn Cell.step(self, heading: Heading) -> Cell {
 pub fn Cell.heading_to(self, target: Cell) -> Heading {
   require self != target
 
-  claim @step(result).distance(target) == @distance(target) - 1
+  claim @step(result).steps_to(target) == @steps_to(target) - 1
 
   // The three axes add up to zero, and a step moves one from the largest to the smallest.
   q = target.q - @q
