@@ -70,14 +70,19 @@ pub type Glider {
   // A thermal is only felt from inside it.
   claim every cell, _ in @felt { @log.any(entry => entry.cell == cell) }
   // There are no short cuts.
-  claim @log.count(entry => entry.move is not :circle) + @cell.steps_to(@leg.end) + @leg.beyond
-    >= course.length
+  claim @log.count(entry => entry.move is not :circle) + @steps_to_go() >= course.length
   claim if @status is :finished { @leg is :finish and @cell == course.home }
   claim if @status is :flying { @cell != @leg.end }
 
 pub fn Glider.new() -> Glider { Glider {} }
 
-pub fn Glider.to_go(self) -> Int { @leg.to_go(@cell) }
+pub spec fn Glider.steps_to_go(self) -> Int { @cell.steps_to(@leg.end) + @leg.beyond }
+
+pub fn Glider.to_go(self) -> Int {
+  claim result == @steps_to_go()
+
+  @leg.to_go(@cell)
+}
 
 pub fn Glider.is_circling(self) -> Bool { @log.last() is some(entry) and entry.move is :circle }
 
