@@ -1,0 +1,87 @@
+// What a pilot makes of a cloud, from their own instruments and what they've seen the others do.
+// Climbs are in centimetres a second.
+import random
+import ./glider { Glider }
+import ./hex { Cell }
+import ./lookout { Lookout, Sign }
+import ./pilots { Pilot }
+import ./sky { Chart }
+
+// All that one pilot knows. It mustn't be given the Sky, or anybody else's Glider.
+pub data View { pilot: Pilot, glider: read Glider, chart: read Chart, lookout: read Lookout }
+
+pub const average_climb = 100
+
+// Circling in less than this is either a lie or desperation, and an onlooker can't tell which.
+pub const poor_climb = 100
+
+// One circle could be a look around. This many say that there's lift.
+pub const marking_circles = 2
+
+// A pilot who leaves sooner than this probably didn't like the climb.
+const convincing_circles = 5
+
+const own_weight = 100
+const passing_weight = 100
+
+// `leader` is the rival whose circling counted most, if any did.
+pub data Belief { climb: Int, leader: Pilot? = none }
+
+pub fn View.others(self) -> List<Pilot> { Pilot.all.filter(other => other != @pilot) }
+
+pub fn View.belief(self, cell: Cell) -> Belief {
+  claim if @glider.felt.get(cell) is some(lift) { result.climb == lift - 100 }
+
+  if @glider.felt.get(cell) is some(lift) { return Belief { climb: glider.climb_in(lift) } }
+
+  var total = own_weight * first_guess(@pilot, cell), weights = own_weight
+  var leader: Pilot? = none, leader_weight = 0
+  for other in @others() {
+    sign = @lookout.sign(other, cell) else continue
+    weight = if sign is :passed { passing_weight } else { @trust_in(other) }
+    total += weight * suggested_climb(sign)
+    weights += weight
+    if sign is not :passed and weight > leader_weight {
+      leader = other
+      leader_weight = weight
+    }
+  }
+
+  Belief { climb: total / weights, leader }
+}
+
+// Each pilot likes the look of different clouds, for no good reason, and that spreads out the
+// field.
+fn first_guess(pilot: Pilot, cell: Cell) -> Int {
+  var rng = random.stream(cell.q * 1000 + cell.r, Int(pilot))
+  average_climb + rng.between(-pilot.whim, pilot.whim)
+}
+
+fn suggested_climb(sign: Sign) -> Int {
+  match sign {
+    :circling(circles) => if circles < marking_circles { 260 } else { 340 }
+    :left_after(circles) => if circles < convincing_circles { 170 } else { 300 }
+    :passed => 0
+  }
+}
+
+// How often a rival's circling has turned out to mean a good climb, and how often a poor one.
+pub data Record { good: Int = 0, poor: Int = 0 }
+
+// Only the thermals that this pilot has been inside count, since they can't check the rest.
+pub fn View.record_of(self, other: Pilot) -> Record {
+  var record = Record {}
+  for cell, lift in @glider.felt {
+    sign = @lookout.sign(other, cell) else continue
+    if sign.circles() < marking_circles { continue }
+    if glider.climb_in(lift) < poor_climb { record.poor += 1 } else { record.good += 1 }
+  }
+
+  record
+}
+
+// Trust is lost much faster than it's won.
+fn View.trust_in(self, other: Pilot) -> Int {
+  record = @record_of(other)
+  @pilot.trust * (2 + record.good) / (2 + 8 * record.poor)
+}

@@ -1,0 +1,39 @@
+import ./helpers { Stage, spot }
+import ./sky { Lift }
+
+test "circling looks the same from afar, whatever the thermal's strength" (lift: Lift) {
+  var stage = Stage.new([(spot(4), lift)])
+  expect stage.view(:player).belief(spot(4)) == Belief { climb: 100 }
+
+  stage.go(:vera, spot(4))
+  expect stage.view(:player).belief(spot(4)) == Belief { climb: 100 }
+
+  stage.circle(:vera, 3)
+  expect stage.view(:player).belief(spot(4)) == Belief { climb: 260, leader: :vera }
+
+  stage.go(:player, spot(4))
+  expect stage.view(:player).belief(spot(4)) == Belief { climb: lift - 100 }
+}
+
+test "a long stay is more convincing than a short one, and flying on is a bad sign" {
+  (circles, climb) = each((0, 50), (2, 146), (5, 233))
+  var stage = Stage.new([(spot(4), 200)])
+  stage.go(:vera, spot(4))
+  stage.circle(:vera, circles)
+  stage.go(:vera, spot(5))
+  expect stage.view(:player).belief(spot(4)).climb == climb
+}
+
+test "a pilot who is caught circling in a poor climb is believed less by those who checked" {
+  var stage = Stage.new([(spot(2), 50), (spot(6), 400)])
+  stage.go(:vera, spot(2))
+  stage.circle(:vera, 3)
+  stage.go(:vera, spot(6))
+  stage.circle(:vera, 3)
+  expect stage.view(:player).belief(spot(6)).climb == 260
+
+  stage.go(:player, spot(2))
+  expect stage.view(:player).record_of(:vera) == Record { poor: 1 }
+  expect stage.view(:player).belief(spot(6)).climb == 168
+  expect stage.view(:bruno).record_of(:vera) == Record {}
+}

@@ -1,0 +1,50 @@
+// A small stage for tests: gliders fly by hand along the first leg, in full view of each other.
+import ./belief { View }
+import ./glider { Glider, Move }
+import ./hex { Cell }
+import ./lookout { Lookout }
+import ./pilots { Pilot }
+import ./sky { Chart, Cloud, Day, Lift, Sky }
+
+// Returns the cell that's `km` along the first leg, and `aside` km to the east of it.
+pub fn spot(km: Int, aside: Int = 0) -> Cell { Cell { q: km + aside, r: -km } }
+
+// The clouds are lettered in the order given.
+pub fn day_with(thermals: [(Cell, Lift)]) -> Day {
+  var clouds = List<Cloud>()
+  for index, (cell, _) in thermals {
+    clouds.push(Cloud { letter: "abcdefgh"[index..index + 1], cell })
+  }
+
+  Day { chart: Chart { clouds }, sky: Sky { thermals: Map.of_pairs(thermals) } }
+}
+
+pub data Stage { day: Day, gliders: List<Glider>, lookout: Lookout }
+
+pub fn Stage.new(thermals: [(Cell, Lift)]) -> Stage {
+  Stage {
+    day: day_with(thermals),
+    gliders: Pilot.all.map(_ => Glider.new()),
+    lookout: Lookout.new(),
+  }
+}
+
+pub fn Stage.fly(edit self, pilot: Pilot, move: Move) {
+  edit flown = @gliders[Int(pilot)]
+  flown.fly(move, @day.sky)
+  @lookout.record(pilot, lookout.sight(flown))
+}
+
+pub fn Stage.go(edit self, pilot: Pilot, target: Cell) {
+  while @gliders[Int(pilot)].cell != target {
+    @fly(pilot, @gliders[Int(pilot)].toward(target, :cruise))
+  }
+}
+
+pub fn Stage.circle(edit self, pilot: Pilot, circles: Int) {
+  for _ in 0..circles { @fly(pilot, :circle) }
+}
+
+pub fn Stage.view(self, pilot: Pilot) -> View {
+  View { pilot, glider: @gliders[Int(pilot)], chart: @day.chart, lookout: @lookout }
+}

@@ -1,0 +1,71 @@
+// What can be seen from any cockpit. This is all that one pilot ever learns about another.
+import ./course { Leg }
+import ./glider { Glider, Status }
+import ./hex { Cell }
+import ./pilots { Pilot }
+
+pub type Sighting {
+  pub readonly cell: Cell,
+  pub readonly leg: Leg,
+  pub readonly status: Status,
+  pub readonly is_circling: Bool,
+}
+
+pub fn sight(glider: Glider) -> Sighting {
+  claim result.cell == glider.cell and result.is_circling == glider.is_circling()
+
+  Sighting {
+    cell: glider.cell,
+    leg: glider.leg,
+    status: glider.status,
+    is_circling: glider.is_circling(),
+  }
+}
+
+pub fn Sighting.to_go(self) -> Int { @leg.to_go(@cell) }
+
+// Two gliders that fly alike look alike, whatever their heights and whatever they've felt.
+pub proof fn instruments_are_hidden(a: Glider, b: Glider) {
+  require a.cell == b.cell, a.leg == b.leg, a.status == b.status, a.is_circling() == b.is_circling()
+
+  claim sight(a) == sight(b)
+}
+
+pub type Lookout {
+  latest: Map<Pilot, Sighting> = Map(),
+  circles: Map<(Pilot, Cell), Int> = Map(),  // 0 means that the pilot only flew through
+}
+
+pub fn Lookout.new() -> Lookout { Lookout {} }
+
+// Call this once as each move ends.
+pub fn Lookout.record(edit self, pilot: Pilot, sighting: Sighting) {
+  @latest[pilot] = sighting
+  @circles.get_or_insert((pilot, sighting.cell), 0) += if sighting.is_circling { 1 } else { 0 }
+}
+
+// A pilot who hasn't ended a move yet is still at the start.
+pub fn Lookout.last_seen(self, pilot: Pilot) -> Sighting {
+  @latest.get(pilot) else sight(Glider.new())
+}
+
+// What one pilot has been seen to do in one cell.
+pub type Sign = circling(circles: Int) | left_after(circles: Int) | passed
+
+pub fn Sign.circles(self) -> Int {
+  match self {
+    :circling(circles) | :left_after(circles) => circles
+    :passed => 0
+  }
+}
+
+// Returns none if the pilot hasn't been there, or has only just arrived.
+pub fn Lookout.sign(self, pilot: Pilot, cell: Cell) -> Sign? {
+  circles = try @circles.get((pilot, cell))
+  seen = @last_seen(pilot)
+  if seen.cell == cell and seen.status is :flying {
+    return if seen.is_circling { :circling(circles) } else { none }
+  }
+
+  if circles == 0 { :passed } else { :left_after(circles) }
+}
