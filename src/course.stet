@@ -24,6 +24,24 @@ claim every leg: Leg {
 // Returns the kilometres from a cell to the finish, by way of the turnpoints that are left.
 pub fn Leg.to_go(self, from: Cell) -> Int { from.distance(@end) + @beyond }
 
+// A way to take in a cell: `km` to get there, and `detour` km added to the whole flight.
+pub data Route { km: Int, detour: Int, turns_first: Bool = false }
+
+// Returns the better of going there now, and going there after the next turnpoint.
+pub fn Leg.route(self, from: Cell, target: Cell) -> Route {
+  km = from.distance(target)
+  direct = Route { km, detour: km + @to_go(target) - @to_go(from) }
+  next = @next else return direct
+  beyond_turn = @end.distance(target)
+  later = Route {
+    km: from.distance(@end) + beyond_turn,
+    detour: beyond_turn + next.to_go(target) - @beyond,
+    turns_first: true,
+  }
+
+  if later.detour < direct.detour { later } else { direct }
+}
+
 // Returns the cells on the course line, so that item n is n km from the start.
 pub fn line() -> List<Cell> {
   var cells: List<Cell> = [home], at = home

@@ -1,0 +1,160 @@
+// How a computer pilot chooses a move. Each choice is valued in the seconds that it's expected to
+// save. Heights are in centimetres, and climbs in centimetres a second.
+import ./belief { View }
+import ./final_glide
+import ./glider { Move, Speed }
+import ./hex { Cell }
+import ./pilots { Pilot }
+import ./sky
+
+pub type Plan =
+  | scout(cloud: Cell)  // try a cloud that nobody has circled under
+  | follow(cloud: Cell, leader: Pilot)
+  | climb
+  | glide_on  // straight along the course, for the finish or for want of anything better
+
+pub fn Plan.cloud(self) -> Cell? {
+  match self {
+    :scout(cloud) | :follow(cloud, _) => cloud
+    :climb | :glide_on => none
+  }
+}
+
+pub data Choice { plan: Plan, value: Int }
+
+// `weighed` has the best choice of each kind that was open.
+pub data Decision { plan: Plan, move: Move, weighed: List<Choice> = [] }
+
+// The climb that a pilot hopes to find, and the one that they'd otherwise settle for.
+const good_climb = 330
+const fallback_climb = 130
+
+// A kilometre takes 30 s to fly, and about 20 s more to climb back.
+const seconds_per_km = 50
+
+const longest_detour = 6
+const change_of_mind_seconds = 15
+const lowest_arrival = 4000
+
+// Below this height a pilot slows down to stretch the glide.
+const stretching_height = 40_000
+
+pub fn decide(view: View, previous: Plan) -> Decision {
+  require view.glider.status is :flying
+
+  own = view.glider
+  if final_glide_speed(view) is some(speed) {
+    return Decision { plan: :glide_on, move: final_glide.next_move(own, speed) }
+  }
+
+  weighed = best_clouds(view, previous)
+  best = weighed.max_by(choice => choice.value)
+  if should_climb(view, best?.plan) { return Decision { plan: :climb, move: :circle } }
+
+  plan = best?.plan else last_resort(view)
+  Decision { plan, move: glide_for(view, plan), weighed }
+}
+
+// Returns the speed to glide home at, or none if it isn't time yet.
+fn final_glide_speed(view: View) -> Speed? {
+  own = view.glider
+  margin = min(view.pilot.reserve / 2, 2500 * own.to_go())  // in case of sinking air
+  fastest = try Speed.all.last_where(speed => {
+    final_glide.report(own, speed) is :reachable(spare) and spare >= margin
+  })
+
+  // In a good thermal it pays to climb further, and then fly faster.
+  if own.climb_here() is some(climb) and own.height < sky.cloudbase {
+    if Int(fastest) < Int(speed_for(climb)) { return none }
+  }
+
+  fastest
+}
+
+// Returns the speed that makes the best time if its height is won back at this climb.
+fn speed_for(climb: Int) -> Speed {
+  if climb > 300 { :fast } else if climb > 100 { :cruise } else { :slow }
+}
+
+fn should_climb(view: View, next: Plan?) -> Bool {
+  own = view.glider
+  climb = own.climb_here() else return false
+  if climb <= 0 or own.height >= sky.cloudbase { return false }
+  cloud = next?.cloud() else return true  // There's nowhere else to go.
+
+  is_much_better = view.belief(cloud).climb >= max(climb + 80, 220)
+
+  // The higher a pilot is, the choosier: anything will do at 300 m, but only 2 m/s at 900 m.
+  not is_much_better and climb >= (own.height - 30_000) / 300
+}
+
+// Returns the best cloud to scout and the best one to follow somebody to, where there are any.
+fn best_clouds(view: View, previous: Plan) -> List<Choice> {
+  choices = view.chart.clouds.filter_map(cloud => weigh_cloud(view, cloud.cell, previous))
+  var best = List<Choice>()
+  for is_scouting in [true, false] {
+    of_kind = choices.filter(choice => (choice.plan is :scout(..)) == is_scouting)
+    if of_kind.max_by(choice => choice.value) is some(choice) { best.push(choice) }
+  }
+
+  best
+}
+
+// A pilot never heads for a cloud that they've already tried, so every flight comes to an end.
+fn weigh_cloud(view: View, cloud: Cell, previous: Plan) -> Choice? {
+  own = view.glider
+  route = own.leg.route(own.cell, cloud)
+  if own.felt.has(cloud) or route.detour > longest_detour { return none }
+  if own.height - route.km * Speed.slow.loss() < view.pilot.reserve { return none }
+
+  arrival = own.height - route.km * Speed.cruise.loss()
+  odds = percent_chance(view.belief(cloud).climb)
+  room = sky.cloudbase - arrival
+  saving = room / fallback_climb - room / good_climb
+  value = (odds * saving - (100 - odds) * trouble(view.pilot, arrival)) / 100
+    - route.detour * seconds_per_km
+
+  loyalty = if previous.cloud() == cloud { change_of_mind_seconds } else { 0 }
+  Choice { plan: plan_for(view, cloud), value: value + loyalty }
+}
+
+// Returns the chance of a good climb, given the climb that's expected. Nothing unfelt is certain.
+fn percent_chance(expected_climb: Int) -> Int { (100 * expected_climb / good_climb).clamp(0, 90) }
+
+// Returns the seconds lost by finding nothing at this height, and having to take whatever comes
+// next.
+fn trouble(pilot: Pilot, height: Int) -> Int {
+  metres_low = max(pilot.reserve + 50_000 - height, 0) / 100
+  metres_low * metres_low / 250
+}
+
+fn plan_for(view: View, cloud: Cell) -> Plan {
+  if view.belief(cloud).leader is some(leader) { :follow(cloud, leader) } else { :scout(cloud) }
+}
+
+// With no cloud in safe reach, a pilot spends the reserve on the likeliest one nearby.
+fn last_resort(view: View) -> Plan {
+  own = view.glider
+  if final_glide.report(own, :slow) is :reachable(..) { return :glide_on }
+
+  in_reach = view.chart.clouds.filter(cloud => {
+    not own.felt.has(cloud.cell) and own.height_at(cloud.cell, :slow) >= lowest_arrival
+  })
+
+  likeliest =
+    in_reach.max_by(cloud => view.belief(cloud.cell).climb - 25 * own.cell.distance(cloud.cell))
+  if likeliest is some(cloud) { plan_for(view, cloud.cell) } else { :glide_on }
+}
+
+fn glide_for(view: View, plan: Plan) -> Move {
+  own = view.glider
+  cloud = plan.cloud() else return final_glide.next_move(own, :slow)
+  route = own.leg.route(own.cell, cloud)
+  wanted = speed_for(max(view.belief(cloud).climb, fallback_climb))
+  is_stretching = own.height - route.km * wanted.loss() < stretching_height
+  can_turn = own.height - route.km * Speed.slow.loss() >= lowest_arrival
+  own.toward(
+    if route.turns_first and can_turn { own.leg.end } else { cloud },
+    if is_stretching { :slow } else { wanted },
+  )
+}
