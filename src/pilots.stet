@@ -1,15 +1,16 @@
-// Everybody in the race, and their tempers. The player's row only tunes the cockpit's estimates.
+// Everybody in the race, and their tempers. The player's temper only tunes the cockpit's estimates.
 //
+// - start: the second at which the pilot sets off. The player has two to follow, and two to fool
 // - trust: how much a rival's circling counts, where the pilot's own first guess counts 100
 // - whim: how far that first guess strays from an average cloud, in cm/s
 // - reserve: the height, in cm, that the pilot plans to keep in hand
 
-pub table Pilot | title: Str | mark: Str | trust: Int | whim: Int | reserve: Int {
-  player        | "You"      | "@"       | 200        | 0         | 25_000
-  ines          | "Ines"     | "I"       | 70         | 60        | 25_000
-  bruno         | "Bruno"    | "B"       | 500        | 30        | 22_000
-  vera          | "Vera"     | "V"       | 150        | 50        | 25_000
-  otto          | "Otto"     | "O"       | 250        | 40        | 36_000
+pub table Pilot | title: Str | mark: Str | start: Int | trust: Int | whim: Int | reserve: Int {
+  player        | "You"      | "@"       | 240        | 200        | 0         | 25_000
+  ines          | "Ines"     | "I"       | 0          | 70         | 60        | 25_000
+  vera          | "Vera"     | "V"       | 120        | 150        | 50        | 25_000
+  bruno         | "Bruno"    | "B"       | 360        | 500        | 30        | 22_000
+  otto          | "Otto"     | "O"       | 480        | 250        | 40        | 36_000
 }
 
 pub fn rivals() -> List<Pilot> { Pilot.all.filter(pilot => pilot is not :player) }

@@ -2,7 +2,7 @@
 // save. Heights are in centimetres, and climbs in centimetres a second.
 import ./belief { View }
 import ./final_glide
-import ./glider { Move, Speed }
+import ./glider { Glider, Move, Speed }
 import ./hex { Cell }
 import ./pilots { Pilot }
 import ./sky
@@ -29,8 +29,8 @@ pub data Decision { plan: Plan, move: Move, weighed: List<Choice> = [] }
 const good_climb = 330
 const fallback_climb = 130
 
-// A kilometre takes 30 s to fly, and about 20 s more to climb back.
-const seconds_per_km = 50
+// A kilometre takes 30 s to fly, and about as long again to climb back.
+const seconds_per_km = 60
 
 const longest_detour = 6
 const change_of_mind_seconds = 15
@@ -79,13 +79,19 @@ fn speed_for(climb: Int) -> Speed {
 fn should_climb(view: View, next: Plan?) -> Bool {
   own = view.glider
   climb = own.climb_here() else return false
-  if climb <= 0 or own.height >= sky.cloudbase { return false }
+  if climb <= 0 or own.height >= sky.cloudbase or has_come_back(own) { return false }
   cloud = next?.cloud() else return true  // There's nowhere else to go.
 
   is_much_better = view.belief(cloud).climb >= max(climb + 80, 220)
 
-  // The higher a pilot is, the choosier: anything will do at 300 m, but only 2 m/s at 900 m.
-  not is_much_better and climb >= (own.height - 30_000) / 300
+  // The higher a pilot is, the choosier: anything will do at 400 m, but only 2 m/s at 1,000 m.
+  not is_much_better and climb >= (own.height - 42_000) / 300
+}
+
+// A pilot never stops in a thermal twice. That limits the height they can gain, so every flight
+// ends.
+fn has_come_back(own: Glider) -> Bool {
+  own.log.count(entry => entry.cell == own.cell and entry.move is not :circle) > 1
 }
 
 // Returns the best cloud to scout and the best one to follow somebody to, where there are any.
@@ -100,12 +106,15 @@ fn best_clouds(view: View, previous: Plan) -> List<Choice> {
   best
 }
 
-// A pilot never heads for a cloud that they've already tried, so every flight comes to an end.
 fn weigh_cloud(view: View, cloud: Cell, previous: Plan) -> Choice? {
   own = view.glider
   route = own.leg.route(own.cell, cloud)
   if own.felt.has(cloud) or route.detour > longest_detour { return none }
-  if own.height - route.km * Speed.slow.loss() < view.pilot.reserve { return none }
+
+  // The reserve is there to be spent if a glide that's under way goes badly.
+  is_under_way = previous.cloud() == cloud
+  floor = if is_under_way { lowest_arrival } else { view.pilot.reserve }
+  if own.height - route.km * Speed.slow.loss() < floor { return none }
 
   arrival = own.height - route.km * Speed.cruise.loss()
   odds = percent_chance(view.belief(cloud).climb)
@@ -114,7 +123,7 @@ fn weigh_cloud(view: View, cloud: Cell, previous: Plan) -> Choice? {
   value = (odds * saving - (100 - odds) * trouble(view.pilot, arrival)) / 100
     - route.detour * seconds_per_km
 
-  loyalty = if previous.cloud() == cloud { change_of_mind_seconds } else { 0 }
+  loyalty = if is_under_way { change_of_mind_seconds } else { 0 }
   Choice { plan: plan_for(view, cloud), value: value + loyalty }
 }
 
@@ -125,7 +134,7 @@ fn percent_chance(expected_climb: Int) -> Int { (100 * expected_climb / good_cli
 // next.
 fn trouble(pilot: Pilot, height: Int) -> Int {
   metres_low = max(pilot.reserve + 50_000 - height, 0) / 100
-  metres_low * metres_low / 250
+  metres_low * metres_low / 500
 }
 
 fn plan_for(view: View, cloud: Cell) -> Plan {

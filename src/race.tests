@@ -1,0 +1,75 @@
+import ./helpers { day_with, spot }
+
+// Flies the player's glider by the rivals' own tactics.
+fn whole_race(seed: Int) -> Race {
+  var race = Race.new(Day.new(seed)), plan: Plan = :glide_on
+  while race.player.status is :flying {
+    decision = tactics.decide(race.player_view(), plan)
+    plan = decision.plan
+    race.fly(decision.move)
+  }
+
+  race.fly_out()
+  race
+}
+
+test "on any day, every flight ends" (seed: Int) {
+  expect whole_race(seed).field.rivals.all(rival => rival.glider.status is not :flying)
+}
+
+test "most rivals get home, and each wins on some days" {
+  set_time_limit(120s)
+  var finishes = 0, winners = Set<Pilot>()
+  for seed in 0..40 {
+    home = whole_race(seed).field.rivals.filter(rival => rival.glider.status is :finished)
+    finishes += home.size
+    if home.min_by(rival => rival.glider.clock) is some(winner) { _ = winners.add(winner.pilot) }
+  }
+
+  expect finishes >= 136
+  expect winners.size == 4
+}
+
+test "two rivals are already on course when the player starts" {
+  race = Race.new(Day.new(1))
+  away = Pilot.all.filter(pilot => race.field.lookout.last_seen(pilot).to_go() < 80)
+  expect away == [:ines, :vera]
+}
+
+test "a rival's move isn't seen until it ends" {
+  var field = Field { rivals: [Rival { pilot: :ines }] }
+  day = day_with([(spot(4), 400)])
+  for _ in 0..29 { field.tick(day) }
+  expect field.lookout.last_seen(:ines).cell == spot(0)
+  field.tick(day)
+  expect field.lookout.last_seen(:ines).cell == spot(1)
+}
+
+test "no rival acts on a thermal's strength before feeling it, even while others climb there" (
+  seed: Int,
+  index: u8,
+) {
+  var day = Day.new(seed)
+  cloud = day.chart.clouds[Int(index) % 26].cell
+  var strong = copy day
+  strong.sky.thermals[cloud] = 500
+  day.sky.thermals[cloud] = 400
+
+  // Until the two fields look different, only a rival who has been inside can act differently.
+  var a = Field { rivals: pilots.rivals().map(pilot => Rival { pilot }) }
+  var b = copy a
+  while a.lookout == b.lookout and a.rivals.any(rival => rival.glider.status is :flying) {
+    for _ in 0..10 {
+      if a.lookout != b.lookout { return }
+      a.tick(day)
+      b.tick(strong)
+    }
+
+    for seat, rival in a.rivals {
+      if not rival.glider.felt.has(cloud) {
+        expect rival.plan == b.rivals[seat].plan
+          and rival.glider.height == b.rivals[seat].glider.height
+      }
+    }
+  }
+}
