@@ -19,7 +19,10 @@ pub const poor_climb = 100
 pub const marking_circles = 2
 
 // A pilot who leaves sooner than this probably didn't like the climb.
-const convincing_circles = 5
+pub const convincing_circles = 5
+
+// A strong thermal reaches cloudbase sooner than this, so a longer stay means a slow climb.
+const tiresome_circles = 15
 
 const own_weight = 100
 const passing_weight = 100
@@ -58,6 +61,7 @@ fn first_guess(pilot: Pilot, cell: Cell) -> Int {
 }
 
 fn suggested_climb(sign: Sign) -> Int {
+  if sign.circles() >= tiresome_circles { return 140 }
   match sign {
     :circling(circles) => if circles < marking_circles { 260 } else { 340 }
     :left_after(circles) => if circles < convincing_circles { 170 } else { 300 }

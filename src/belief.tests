@@ -15,8 +15,8 @@ test "circling looks the same from afar, whatever the thermal's strength" (lift:
   expect stage.view(:player).belief(spot(4)) == Belief { climb: lift - 100 }
 }
 
-test "a long stay is more convincing than a short one, and flying on is a bad sign" {
-  (circles, climb) = each((0, 50), (2, 146), (5, 233))
+test "a stay that's neither short nor endless is the best sign, and flying on is the worst" {
+  (circles, climb) = each((0, 50), (2, 146), (5, 233), (15, 126))
   var stage = Stage.new([(spot(4), 200)])
   stage.go(:vera, spot(4))
   stage.circle(:vera, circles)

@@ -44,10 +44,10 @@ pub data Day { chart: Chart, sky: Sky }
 
 // A day has `count` clouds of each grade, with a lift from `least` to `most` tenths of a m/s.
 table Grade | count: Int | least: Int | most: Int | is_good: Bool {
-  dead      | 9          | 0          | 8         | false
-  weak      | 6          | 13         | 19        | false
-  fair      | 6          | 25         | 31        | true
-  strong    | 5          | 40         | 52        | true
+  dead      | 11         | 0          | 8         | false
+  weak      | 5          | 13         | 19        | false
+  fair      | 4          | 25         | 31        | true
+  strong    | 6          | 40         | 52        | true
 }
 
 const letters = "abcdefghijklmnopqrstuvwxyz"

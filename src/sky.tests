@@ -8,7 +8,7 @@ test "every day has 26 separate clouds near the course, with no long wait for a 
   expect clouds.all(cloud => course.line().any(cell => cell.distance(cloud.cell) <= 3))
 
   lifts = clouds.filter_map(cloud => day.sky.thermals.get(cloud.cell))
-  expect lifts.count(lift => lift >= 400) == 5
+  expect lifts.count(lift => lift >= 400) == 6
   for first in 0..=21 { expect lifts[first..first + 5].any(lift => lift >= 250) }
 }
 
