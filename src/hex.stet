@@ -12,6 +12,11 @@ pub table Heading | q: Int | r: Int {
   north_east      | 1      | -1
 }
 
+// Returns the heading after this many sixths of a turn to the right.
+pub fn Heading.turned(self, sixths: Int) -> Heading {
+  Heading.all[(Int(self) + sixths).floor_mod(6)]
+}
+
 // The distance for claims to use, since it can't overflow. Each step changes two of the three axes.
 pub spec fn Cell.steps_to(self, other: Cell) -> Int {
   ((other.q - @q).abs() + (other.r - @r).abs() + (other.q + other.r - @q - @r).abs()) / 2

@@ -66,17 +66,17 @@ pub fn Day.new(seed: Int) -> Day {
 
   line = course.line()
   for _ in 0..sink_patches {
-    centres = spokes(line[rng.between(6, course.length - 3)], 0, 2)
-    sky.sinks.extend(spokes(centres[rng.below(centres.size)], 0, 1))
+    centres = spokes(line[rng.between(6, course.length - 3)], Heading.all, 0, 2)
+    sky.sinks.extend(spokes(centres[rng.below(centres.size)], Heading.all, 0, 1))
   }
 
   Day { chart, sky }
 }
 
 // Returns the cells that are `nearest` to `farthest` km from the centre along each heading.
-fn spokes(centre: Cell, nearest: Int, farthest: Int) -> List<Cell> {
+fn spokes(centre: Cell, headings: [Heading], nearest: Int, farthest: Int) -> List<Cell> {
   var cells = List<Cell>()
-  for heading in Heading.all {
+  for heading in headings {
     for km in nearest..=farthest {
       cells.push(Cell { q: centre.q + km * heading.q, r: centre.r + km * heading.r })
     }
@@ -85,13 +85,18 @@ fn spokes(centre: Cell, nearest: Int, farthest: Int) -> List<Cell> {
   cells
 }
 
-// Most clouds lie off the course line, so that it costs something to try one.
+// The clouds come in pairs, one on each side of the course line, so that a wrong guess costs a
+// detour.
 fn place_clouds(edit rng: random.Rng) -> Chart {
   line = course.line()
   var clouds = List<Cloud>()
   while clouds.size < letters.size {
     index = clouds.size
-    free = spokes(line[5 + index * 8 / 3], 2, 3).filter(cell => has_room(clouds, cell))
+    km = 5 + index / 2 * 11 / 2
+    along = line[km].heading_to(line[km + 1])
+    turns = if index % 2 == 0 { [4, 5] } else { [1, 2] }  // to the left, and then to the right
+    aside = spokes(line[km], turns.map(turn => along.turned(turn)), 1, 2)
+    free = aside.filter(cell => has_room(clouds, cell))
     match rng.choice(free) {
       some(cell) => clouds.push(Cloud { letter: letters[index..index + 1], cell })
       none => clouds.clear()  // The earlier clouds left no room, so start again.

@@ -5,7 +5,7 @@ test "every day has 26 separate clouds near the course, with no long wait for a 
   clouds = day.chart.clouds
   expect clouds.map(cloud => copy cloud.letter).join("") == "abcdefghijklmnopqrstuvwxyz"
   expect day.sky.thermals.size == 26
-  expect clouds.all(cloud => course.line().any(cell => cell.distance(cloud.cell) <= 3))
+  expect clouds.all(cloud => course.line().any(cell => cell.distance(cloud.cell) <= 2))
 
   lifts = clouds.filter_map(cloud => day.sky.thermals.get(cloud.cell))
   expect lifts.count(lift => lift >= 400) == 6
@@ -26,4 +26,9 @@ test "a thermal stops at cloudbase, and pushes aside any sinking air" {
   expect sky.air(core, 120_000, true) == 0
   expect sky.air(edge, 130_000, false) == -100
   expect sky.air(course.home, 50_000, true) == 0
+}
+
+test "the first pair of clouds lies on either side of the first leg" (seed: Int) {
+  clouds = Day.new(seed).chart.clouds
+  expect clouds[0].cell.q + clouds[0].cell.r < 0 < clouds[1].cell.q + clouds[1].cell.r
 }
