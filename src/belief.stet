@@ -19,7 +19,7 @@ pub const poor_climb = 100
 pub const marking_circles = 2
 
 // A pilot who leaves sooner than this probably didn't like the climb.
-pub const convincing_circles = 5
+pub const convincing_circles = 3
 
 // A strong thermal reaches cloudbase sooner than this, so a longer stay means a slow climb.
 const tiresome_circles = 15

@@ -16,7 +16,7 @@ test "circling looks the same from afar, whatever the thermal's strength" (lift:
 }
 
 test "a stay that's neither short nor endless is the best sign, and flying on is the worst" {
-  (circles, climb) = each((0, 50), (2, 146), (5, 233), (15, 126))
+  (circles, climb) = each((0, 50), (2, 146), (3, 233), (15, 126))
   var stage = Stage.new([(spot(4), 200)])
   stage.go(:vera, spot(4))
   stage.circle(:vera, circles)

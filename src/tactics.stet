@@ -10,13 +10,14 @@ import ./sky
 pub type Plan =
   | scout(cloud: Cell)  // try a cloud that nobody has circled under
   | follow(cloud: Cell, leader: Pilot)
+  | fake  // circle in a poor climb, to draw others to it
   | climb
   | glide_on  // straight along the course, for the finish or for want of anything better
 
 pub fn Plan.cloud(self) -> Cell? {
   match self {
     :scout(cloud) | :follow(cloud, _) => cloud
-    :climb | :glide_on => none
+    :fake | :climb | :glide_on => none
   }
 }
 
@@ -36,6 +37,13 @@ const longest_detour = 6
 const change_of_mind_seconds = 15
 const lowest_arrival = 4000
 
+// A fake needs this much height above the reserve, and a rival within this many kilometres.
+const faking_margin = 30_000
+const luring_range = 15
+
+// What it costs to arrive low at a poor climb, apart from the detour.
+const disappointment_seconds = 60
+
 // Below this height a pilot slows down to stretch the glide.
 const stretching_height = 40_000
 
@@ -47,9 +55,15 @@ pub fn decide(view: View, previous: Plan) -> Decision {
     return Decision { plan: :glide_on, move: final_glide.next_move(own, speed) }
   }
 
-  weighed = best_clouds(view, previous)
+  var weighed = best_clouds(view, previous)
   best = weighed.max_by(choice => choice.value)
   if should_climb(view, best?.plan) { return Decision { plan: :climb, move: :circle } }
+
+  // A fake only delays the next glide, so it's worth doing whenever it gains more than it costs.
+  if best is not none and weigh_fake(view) is some(fake) {
+    weighed.push(fake)
+    if fake.value > 0 { return Decision { plan: :fake, move: :circle, weighed } }
+  }
 
   plan = best?.plan else last_resort(view)
   Decision { plan, move: glide_for(view, plan), weighed }
@@ -139,6 +153,48 @@ fn trouble(pilot: Pilot, height: Int) -> Int {
 
 fn plan_for(view: View, cloud: Cell) -> Plan {
   if view.belief(cloud).leader is some(leader) { :follow(cloud, leader) } else { :scout(cloud) }
+}
+
+// Weighs the time that those behind may lose against the circles still needed to convince them.
+fn weigh_fake(view: View) -> Choice? {
+  own = view.glider
+  climb = try own.climb_here()
+  circles = belief.convincing_circles
+    - own.log.count(entry => entry.cell == own.cell and entry.move is :circle)
+  if climb >= belief.poor_climb or circles <= 0 { return none }
+
+  gain = circles * glider.circle_seconds * climb
+  if own.height + gain < view.pilot.reserve + faking_margin { return none }
+
+  cost = circles * glider.circle_seconds - gain / fallback_climb
+  harm = view.others().sum(other => harm_to(view, other))
+  Choice { plan: :fake, value: harm * view.pilot.guile / 100 - cost }
+}
+
+// Returns the seconds that a fake here can be expected to cost one rival.
+fn harm_to(view: View, other: Pilot) -> Int {
+  here = view.glider.cell
+  seen = view.lookout.last_seen(other)
+  route = seen.leg.route(seen.cell, here)
+  is_tempted =
+    seen.status is :flying and 2 <= route.km <= luring_range and route.detour <= longest_detour
+  if not is_tempted or view.lookout.has_visited(other, here) { return 0 }
+
+  // A lie is hard to sell to somebody who has been fooled before, or has seen the cloud turned
+  // down.
+  was_turned_down = view.others().any(third => view.lookout.sign(third, here) == :passed)
+  odds = if was_turned_down or has_caught_out(view, other) { 10 } else { 30 }
+  odds * (route.detour * seconds_per_km + disappointment_seconds) / 100
+}
+
+// Returns true if the rival has been inside a poor thermal that this pilot marked.
+fn has_caught_out(view: View, other: Pilot) -> Bool {
+  view.glider.felt.any((cell, lift) => {
+    glider.climb_in(lift) < belief.poor_climb
+      and view.lookout.has_visited(other, cell)
+      and view.lookout.sign(view.pilot, cell) is some(sign)
+      and sign.circles() >= belief.marking_circles
+  })
 }
 
 // With no cloud in safe reach, a pilot spends the reserve on the likeliest one nearby.

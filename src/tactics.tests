@@ -22,7 +22,7 @@ test "a high pilot stops for a strong thermal, but not a weak one" {
   (lift, is_taken) = each((450, true), (150, false))
   var stage = Stage.new([(spot(4), lift), (spot(10), 0)])
   stage.go(:ines, spot(4))
-  expect (decide(stage.view(:ines), :glide_on).move is :circle) == is_taken
+  expect (decide(stage.view(:ines), :glide_on).plan is :climb) == is_taken
 }
 
 test "a pilot with nowhere else to go takes a weak thermal, but never a dead one" {
@@ -30,4 +30,44 @@ test "a pilot with nowhere else to go takes a weak thermal, but never a dead one
   var stage = Stage.new([(spot(4), lift)])
   stage.go(:ines, spot(4))
   expect (decide(stage.view(:ines), :glide_on).move is :circle) == is_taken
+}
+
+// Vera is in a dead thermal off to the right, and the others are still at the start.
+fn lure_stage() -> Stage {
+  var stage = Stage.new([(spot(5, 2), 50), (spot(7, -1), 450), (spot(11, 1), 300)])
+  stage.go(:vera, spot(5, 2))
+  stage
+}
+
+test "a fake wastes height, and draws a follower away from a better cloud" {
+  var stage = lure_stage()
+  stage.go(:bruno, spot(2))
+  expect decide(stage.view(:bruno), :glide_on).plan.cloud() != spot(5, 2)
+
+  height = stage.view(:vera).glider.height
+  while decide(stage.view(:vera), :glide_on).plan is :fake { stage.circle(:vera, 1) }
+  expect stage.view(:vera).glider.height == height - 3 * 1000
+  expect decide(stage.view(:bruno), :glide_on).plan == :follow(spot(5, 2), :vera)
+}
+
+test "nobody fakes without an audience" {
+  var stage = lure_stage()
+  for other in stage.view(:vera).others() { stage.go(other, spot(5, 2)) }
+  expect decide(stage.view(:vera), :glide_on).plan is :scout(_)
+}
+
+test "nobody fakes with height that they can't spare" {
+  var stage = lure_stage()
+  stage.go(:vera, spot(5, 1))
+  stage.circle(:vera, 6)
+  stage.go(:vera, spot(5, 2))
+  expect decide(stage.view(:vera), :glide_on).weighed.map(choice => choice.plan is :fake) == [false]
+}
+
+test "an honest pilot weighs a fake, and flies on" {
+  var stage = lure_stage()
+  stage.go(:otto, spot(5, 2))
+  decision = decide(stage.view(:otto), :glide_on)
+  expect decision.plan is :scout(_)
+  expect decision.weighed.any(choice => choice.plan is :fake and choice.value < 0)
 }
