@@ -49,6 +49,8 @@ pub fn Lookout.last_seen(self, pilot: Pilot) -> Sighting {
   @latest.get(pilot) else sight(Glider.new())
 }
 
+pub fn Lookout.has_started(self, pilot: Pilot) -> Bool { @latest.has(pilot) }
+
 pub fn Lookout.has_visited(self, pilot: Pilot, cell: Cell) -> Bool { @circles.has((pilot, cell)) }
 
 // What one pilot has been seen to do in one cell.

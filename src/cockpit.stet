@@ -1,0 +1,114 @@
+// What the player is shown in flight. It's all drawn from a View, as the rivals' choices are.
+import unicode
+import ./belief { View }
+import ./final_glide { Report }
+import ./glider { Glider, Speed }
+import ./lookout { Sign }
+import ./pilots { Pilot }
+import ./sky { Cloud }
+import ./units
+
+const panel_range = 18
+const panel_detour = 6
+
+// Returns the clouds that are worth a pilot's attention: those ahead, and any that are very near.
+pub fn nearby_clouds(view: View) -> List<Cloud> {
+  own = view.glider
+  view.chart.clouds.filter(cloud => {
+    route = own.leg.route(own.cell, cloud.cell)
+    is_ahead = route.detour < route.km <= panel_range and route.detour <= panel_detour
+    is_ahead or 1 <= own.cell.distance(cloud.cell) <= 4
+  })
+}
+
+pub fn panel(view: View, speed: Speed) -> Text {
+  own = view.glider
+  var lines: List<Text> = [
+    "== {units.clock(own.clock)} | {units.metres(own.height)} | {speed.name} | {distance_text(own)}",
+  ]
+  if view.chart.cloud_at(own.cell) is some(cloud) and own.climb_here() is some(climb) {
+    lines.push("Under {cloud.letter}: circling gives {units.signed_rate(climb)} m/s.")
+  }
+
+  lines.push(final_glide_line(own))
+  for other in view.others() {
+    lines.push("  {other.title.pad_end(6)}{whereabouts(view, other)}")
+  }
+
+  clouds = nearby_clouds(view)
+  lines.push(if clouds.is_empty() { "No clouds ahead." } else { cloud_table(view, clouds, speed) })
+  lines.join("\n")
+}
+
+fn distance_text(own: Glider) -> Text {
+  if own.leg is :finish { return "{own.to_go()} km to home" }
+  "{own.cell.distance(own.leg.end)} km to {own.leg.title}, {own.to_go()} km to home"
+}
+
+fn final_glide_line(own: Glider) -> Text {
+  reports = Speed.all.map(speed => "{speed.name} {report_text(final_glide.report(own, speed))}")
+  "Final glide: {reports.join(", ")}"
+}
+
+fn report_text(report: Report) -> Text {
+  match report {
+    :reachable(spare) => "reachable (+{units.metres(spare)})"
+    :short(lacking) => "{units.metres(lacking + 100)} short"  // The glider has to arrive above 0.
+  }
+}
+
+fn whereabouts(view: View, other: Pilot) -> Text {
+  seen = view.lookout.last_seen(other)
+  if not view.lookout.has_started(other) { return "at the start" }
+  if seen.status is :finished { return "finished" }
+  if seen.status is :landed { return "landed out, {seen.to_go()} km from the finish" }
+
+  lead = view.glider.to_go() - seen.to_go()
+  gap = if lead == 0 {
+    "level"
+  } else {
+    "{lead.abs()} km {if lead > 0 { "ahead" } else { "behind" }}"
+  }
+
+  place = view.chart.cloud_at(seen.cell).map(cloud => " under {cloud.letter}") else ""
+  "{gap}, {if seen.is_circling { "circling" } else { "gliding" }}{place}{reputation(view, other)}"
+}
+
+fn reputation(view: View, other: Pilot) -> Text {
+  record = view.record_of(other)
+  if record.good + record.poor == 0 { return "" }
+  " (has marked {record.good} good, {record.poor} poor)"
+}
+
+pub fn cloud_table(view: View, clouds: [Cloud], speed: Speed) -> Text {
+  var rows: List<List<Text>> = [["cloud", "km", "detour", "arrive", "climb", "seen there"]]
+  for cloud in clouds { rows.push(cloud_row(view, cloud, speed)) }
+  unicode.format_table(rows, [:left, :right, :right, :right, :right]).trim_end()
+}
+
+fn cloud_row(view: View, cloud: Cloud, speed: Speed) -> List<Text> {
+  own = view.glider
+  route = own.leg.route(own.cell, cloud.cell)
+  arrival = own.height - route.km * speed.loss()
+  climb = view.belief(cloud.cell).climb
+  signs = view.others().filter_map(other => {
+    view.lookout.sign(other, cloud.cell).map(sign => "{other.title} {sign_text(sign)}")
+  })
+
+  [
+    if route.turns_first { "{cloud.letter} via {Int(own.leg) + 1}" } else { cloud.letter },
+    "{route.km}",
+    "+{route.detour}",
+    if arrival > 0 { units.metres(arrival) } else { "too far" },
+    if own.felt.has(cloud.cell) { units.signed_rate(climb) } else { "{units.rate(climb)}?" },
+    signs.join(", "),
+  ]
+}
+
+fn sign_text(sign: Sign) -> Text {
+  match sign {
+    :circling(circles) => "CIRCLING x{circles}"
+    :left_after(circles) => "circled x{circles}"
+    :passed => "flew on"
+  }
+}

@@ -1,0 +1,31 @@
+import ./helpers { Stage, spot }
+import ./hex { Cell }
+import ./sky { Lift }
+
+test "the panel shows what was felt and what was seen, whatever the next thermal holds" (
+  hidden: Lift,
+) {
+  var stage = Stage.new([(spot(2), 50), (spot(5, 2), hidden), (Cell { q: 15, r: -12 }, hidden)])
+  stage.go(:vera, spot(2))
+  stage.circle(:vera, 2)
+  stage.go(:vera, spot(5, 2))
+  stage.go(:ines, spot(5, 2))
+  stage.circle(:ines, 4)
+  stage.go(:player, spot(2))
+
+  expect panel(stage.view(:player), :cruise) == """
+    == 1:00 | 919 m | cruise | 10 km to the Mill, 78 km to home
+    Under a: circling gives -0.5 m/s.
+    Final glide: slow 1,578 m short, cruise 2,358 m short, fast 3,762 m short
+      Ines  3 km ahead, circling under b
+      Vera  3 km ahead, gliding under b (has marked 0 good, 1 poor)
+      Bruno at the start
+      Otto  at the start
+    cloud    km  detour  arrive  climb  seen there
+    b         5      +2   709 m   2.6?  Ines CIRCLING x4
+    c via 1  13      +0   373 m   1.0?
+    """
+}
+
+expect report_text(:reachable(40)) == "reachable (+0 m)"
+expect report_text(:short(0)) == "1 m short"
