@@ -1,0 +1,94 @@
+// Flies one of the player's tasks, a move at a time, until there's something to decide.
+import ./belief { View }
+import ./final_glide
+import ./glider { Glider, Move, Speed }
+import ./orders { Refusal, Task }
+import ./race { Race }
+import ./units
+import ./sky
+
+const low_height = 25_000
+
+// `rest` is what's left of a task that was interrupted.
+pub data Outcome { news: List<Text>, rest: Task? }
+
+pub fn fly(edit race: Race, task: Task, speed: Speed) -> Outcome {
+  require race.player.status is :flying
+
+  if refusal(race.player, task) is some(reason) { fail Refusal { reason } }
+  var current = task
+  loop {
+    before = copy race.player
+    race.fly(next_move(race.player, current, speed))
+    if race.player.status is not :flying { return Outcome { news: [], rest: none } }
+
+    rest = rest_of(current, before, race.player)
+    news = own_news(before, race.player_view(), current, speed)
+    if rest is none or not news.is_empty() { return Outcome { news, rest } }
+    current = rest else panic("the task isn't done")
+  }
+}
+
+fn refusal(own: Glider, task: Task) -> Text? {
+  match task {
+    :visit(cloud, _) => if cloud == own.cell { "You're already there." } else { none }
+    :climb(height) => {
+      if own.climb_here() is not some(1..) { return "You can't climb here, though you can circle." }
+      if own.height >= height { "You're already that high." } else { none }
+    }
+    :course | :circle(_) => none
+  }
+}
+
+fn next_move(own: Glider, task: Task, speed: Speed) -> Move {
+  match task {
+    :visit(cloud, is_direct) => {
+      turns_first = not is_direct and own.leg.route(own.cell, cloud).turns_first
+      own.toward(if turns_first { own.leg.end } else { cloud }, speed)
+    }
+    :course => final_glide.next_move(own, speed)
+    :climb(_) | :circle(_) => :circle
+  }
+}
+
+// Returns what's left of the task after one move, or none if it's done.
+fn rest_of(task: Task, before: Glider, after: Glider) -> Task? {
+  match task {
+    :visit(cloud, _) => if after.cell == cloud { none } else { task }
+    :course => task
+    :climb(height) => if after.height >= height { none } else { task }
+    :circle(circles) => {
+      has_topped_out = before.height < sky.cloudbase <= after.height
+      if circles == 1 or has_topped_out { none } else { :circle(circles - 1) }
+    }
+  }
+}
+
+fn can_finish(own: Glider, speed: Speed) -> Bool { final_glide.report(own, speed) is :reachable(_) }
+
+// Returns what one move has changed for the player. A final glide that's going well isn't
+// disturbed.
+fn own_news(before: Glider, view: View, task: Task, speed: Speed) -> List<Text> {
+  own = view.glider
+  var news = List<Text>()
+  if task is :course and can_finish(own, speed) { return news }
+
+  if can_finish(own, speed) != can_finish(before, speed) {
+    verdict = if can_finish(own, speed) { "now" } else { "no longer" }
+    news.push("Home is {verdict} reachable at {speed.name}, in still air.")
+  }
+
+  if task is :course and own.leg != before.leg { news.push("You round {before.leg.title}.") }
+  if own.height < low_height <= before.height { news.push("You're getting low.") }
+  if before.height < sky.cloudbase <= own.height { news.push("You're at cloudbase.") }
+
+  is_on_the_way = task is not :visit(target, _) or target != own.cell
+  if is_on_the_way
+      and not before.felt.has(own.cell)
+      and own.climb_here() is some(climb)
+      and climb > 0 {
+    news.push("You fly into a thermal of {units.signed_rate(climb)} m/s on the way.")
+  }
+
+  news
+}

@@ -1,0 +1,65 @@
+// Reads the lines that the player types.
+import ./glider { Speed }
+import ./hex { Cell }
+import ./sky { Chart }
+
+// Something to fly, which takes several moves and may be interrupted.
+pub type Task =
+  | visit(cloud: Cell, is_direct: Bool)  // unless it's direct, a turnpoint on the way comes first
+  | course
+  | climb(height: Int)  // in centimetres
+  | circle(circles: Int)
+
+pub type Page = look | clouds | rules | help
+
+pub type Order = fly(Task, Speed?) | carry_on | set_speed(Speed) | show(Page) | quit
+
+// The reason is for the player to read. A refused order takes no time.
+pub data Refusal { reason: Text }
+
+const not_understood = "That isn't an order. Type help to list them."
+
+pub fn parse(line: Str, chart: Chart) -> Order {
+  lowered = line.lower_ascii()
+  words = lowered.words().list()
+  match words {
+    [] => :carry_on
+    ["quit"] => :quit
+    ["go", letter, ..] => :fly(:visit(cloud_named(letter, chart), false), speed_in(words[2..]))
+    ["direct", letter, ..] => :fly(:visit(cloud_named(letter, chart), true), speed_in(words[2..]))
+    ["course" | "home", ..] => :fly(:course, speed_in(words[1..]))
+    ["climb"] => :fly(:climb(sky.cloudbase), none)
+    ["climb", metres] => :fly(:climb(height_in(metres)), none)
+    ["circle"] => :fly(:circle(1), none)
+    ["circle", count] => :fly(:circle(count_in(count)), none)
+    [word] => single_word(word)
+    else => fail Refusal { reason: not_understood }
+  }
+}
+
+fn single_word(word: Str) -> Order {
+  if Speed.from_name(word) is some(speed) { return :set_speed(speed) }
+  :show(Page.from_name(word) else fail Refusal { reason: not_understood })
+}
+
+fn cloud_named(letter: Str, chart: Chart) -> Cell {
+  cloud = chart.clouds.first_where(cloud => cloud.letter == letter)
+    else fail Refusal { reason: "Name a cloud by its letter, as in: go c" }
+  cloud.cell
+}
+
+fn speed_in(words: [Str]) -> Speed? {
+  if words.is_empty() { return none }
+  if words is [word] and Speed.from_name(word) is some(speed) { return speed }
+  fail Refusal { reason: "The speeds are slow, cruise and fast." }
+}
+
+fn height_in(word: Str) -> Int {
+  if word.to_int() is some(metres) and 1 <= metres <= sky.cloudbase / 100 { return metres * 100 }
+  fail Refusal { reason: "Give a height in metres, up to the cloudbase of {sky.cloudbase / 100}." }
+}
+
+fn count_in(word: Str) -> Int {
+  if word.to_int() is some(count) and count >= 1 { return count }
+  fail Refusal { reason: "Give a number of circles, as in: circle 3" }
+}

@@ -1,0 +1,30 @@
+import ./helpers { day_with, spot }
+
+fn parsed(line: Str) -> Order { parse(line, day_with([(spot(3), 0), (spot(6), 0)]).chart) }
+
+expect parsed("  ") == :carry_on
+expect parsed(" GO  b ") == :fly(:visit(spot(6), false), none)
+expect parsed("direct a slow") == :fly(:visit(spot(3), true), :slow)
+expect parsed("home fast") == :fly(:course, :fast)
+expect parsed("climb") == :fly(:climb(120_000), none)
+expect parsed("climb 850") == :fly(:climb(85_000), none)
+expect parsed("circle 3") == :fly(:circle(3), none)
+expect parsed("cruise") == :set_speed(:cruise)
+expect parsed("rules") == :show(:rules)
+
+test "a mistyped order is refused" {
+  line = each(
+    "go",
+    "go z",
+    "go a b",
+    "home slow slow",
+    "climb 1201",
+    "climb -5",
+    "circle 0",
+    "é",
+    "quit now",
+  )
+  expect parsed(line) fails Refusal { .. }
+}
+
+expect parsed("circle 99999999999999999999") fails Refusal { .. }
