@@ -1,0 +1,85 @@
+// One game, as a conversation: each line that the player types gets one reply.
+import ./cockpit
+import ./flight
+import ./glider { Speed }
+import ./orders { Order, Page, Refusal, Task }
+import ./pages
+import ./race { Race }
+import ./sky { Day }
+import ./units
+
+pub type Game {
+  race: Race,
+  speed: Speed = :cruise,
+  interrupted: Task? = none,
+  pub readonly is_over: Bool = false,
+}
+
+pub fn Game.new(seed: Int) -> Game { Game { race: Race.new(Day.new(seed)) } }
+
+pub fn Game.opening(self) -> Text { "{@page(:look)}\n{@prompt()}" }
+
+pub fn Game.reply(edit self, line: Str) -> Text {
+  require not @is_over
+
+  text = @obey(orders.parse(line, @race.day.chart)) catch Refusal(refusal) { refusal.reason }
+  if @is_over { text } else { "{text}\n{@prompt()}" }
+}
+
+fn Game.obey(edit self, order: Order) -> Text {
+  match order {
+    :fly(task, speed) => @fly(task, speed else @speed)
+    :carry_on => {
+      task = @interrupted else fail Refusal { reason: "There's no order to carry on with." }
+      @fly(task, @speed)
+    }
+    :set_speed(speed) => {
+      @speed = speed
+      @page(:look)
+    }
+    :show(page) => @page(page)
+    :quit => @end()
+  }
+}
+
+fn Game.fly(edit self, task: Task, speed: Speed) -> Text {
+  outcome = flight.fly(edit @race, task, speed)
+  @speed = speed
+  @interrupted = outcome.rest
+  if @race.player.status is not :flying { return @end() }
+  outcome.news.map(item => "* {item}\n").join("") + @page(:look)
+}
+
+fn Game.page(self, page: Page) -> Text {
+  view = @race.player_view()
+  match page {
+    :look => cockpit.panel(view, @speed)
+    :clouds => cockpit.cloud_table(view, view.chart.clouds, @speed)
+    :rules => pages.rules()
+    :help => pages.help
+  }
+}
+
+fn Game.prompt(self) -> Text {
+  task = @interrupted else return "Your order? (go LETTER, climb, circle, course, help)"
+  doing = match task {
+    :visit(cell, _) =>
+      "to {(@race.day.chart.cloud_at(cell) else panic("a visit is to a cloud")).letter}"
+    :course => "along the course"
+    :climb(_) => "climbing"
+    :circle(_) => "circling"
+  }
+
+  "Your order? (an empty line carries on {doing})"
+}
+
+pub fn Game.end(edit self) -> Text {
+  @is_over = true
+  @race.fly_out()
+  own = @race.player
+  match own.status {
+    :finished => "You cross the line in {units.clock(own.clock)}, at {units.metres(own.height)}."
+    :landed => "You land in a field, {own.to_go()} km from the finish."
+    :flying => "You give up, {own.to_go()} km from the finish."
+  }
+}

@@ -1,0 +1,62 @@
+test "the rules publish the sink rates" {
+  var game = Game.new(1)
+  expect game.reply("rules").lines()[..5] == [
+    "          km/h  sink, m/s  each km takes  and costs",
+    "slow        90        0.8           40 s       32 m",
+    "cruise     120        1.4           30 s       42 m",
+    "fast       150        2.5           24 s       60 m",
+    "circling              1.0",
+  ]
+}
+
+test "a page or a refused order changes nothing" {
+  var game = Game.new(1)
+  before = copy game
+  _ = game.reply(each("look", "clouds", "rules", "help", "", "climb", "go", "go a warp"))
+  expect game == before
+}
+
+test "an empty line carries on, at the speed that's set" {
+  var game = Game.new(1)
+  expect game.reply("course").contains("an empty line carries on along the course")
+  flown = game.race.player.log.size
+  _ = game.reply("fast")
+  _ = game.reply("")
+  expect game.race.player.log[flown].move is :glide(_, :fast)
+}
+
+// The game has 26 clouds, and Letter picks among them.
+type Letter = Int where 0 <= it < 26
+
+type Typed =
+  | go(Letter, Speed)
+  | direct(Letter)
+  | course
+  | climb
+  | circle(u8)
+  | nothing
+  | other(Text)
+
+fn line_for(typed: Typed) -> Text {
+  match typed {
+    :go(letter, speed) => "go {Char(u8(97 + letter))} {speed.name}"
+    :direct(letter) => "direct {Char(u8(97 + letter))}"
+    :course => "course"
+    :climb => "climb"
+    :circle(count) => "circle {count}"
+    :nothing => ""
+    :other(text) => text
+  }
+}
+
+test "whatever is typed, the game asks for an order until it's over" (
+  seed: Int,
+  lines: List<Typed>,
+) {
+  var game = Game.new(seed)
+  for typed in lines {
+    if game.is_over { return }
+    reply = game.reply(line_for(typed))
+    expect reply.contains("Your order?") == not game.is_over
+  }
+}

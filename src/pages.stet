@@ -1,0 +1,69 @@
+// The pages that explain the game. Their figures come from the constants that the gliders fly by.
+import unicode
+import ./course
+import ./glider { Speed }
+import ./sky
+import ./units
+
+pub fn welcome(seed: Int) -> Text {
+  """
+    CIRCLING IN WEAK AIR, day {seed}
+
+    Race {course.length} km around three turnpoints and home. The shortest time wins.
+    You'll have to climb on the way, and only some clouds have lift. You can't feel
+    one until you're under it, but you can see who circles there, and they can see
+    you. Ines and Vera have set off already. Bruno and Otto will start behind you.
+    Not everybody who circles is climbing.
+    """
+}
+
+pub const help = """
+  go c         glide to cloud c, by way of the turnpoint if it's listed with "via"
+  direct c     glide straight to cloud c
+  course       glide along the course. So does home, for your final glide
+  climb [900]  circle up to cloudbase, or to this height
+  circle [3]   make this many circles, whatever the air is doing
+  slow, cruise, fast   set your speed. You can also write: go c fast
+  (empty line) carry on with an order that was interrupted
+  look, clouds, rules, help   take no time
+  quit         give up the race
+
+  In the list of clouds, "arrive" is your height there in still air, and "climb" is
+  in m/s. A climb with a ? is only a guess, from what the others have done there.
+  """
+
+pub fn rules() -> Text {
+  """
+    {sink_table()}
+
+    In each second your height changes by the air's rise, less your sink rate.
+    You start at {units.metres(glider.launch_height)}, and at 0 m you've landed out. A circle takes {glider.circle_seconds} s.
+
+    Thermals are under clouds, and don't change all day. Circling gets all of the
+    lift, and a kilometre's glide into one gets 1/{sky.glide_share} of it. A move that begins at or
+    above the cloudbase of {units.metres(sky.cloudbase)} gets none. The climbs that you're shown already
+    allow for a circle's sink. Of any {sky.longest_wait} clouds in a row, one gives 1.5 m/s or more.
+    Between the clouds the air is still, or in unseen patches sinks at {units.rate(-sky.sinking_air)} m/s.
+    A final glide is worked out for still air, so keep something in hand.
+
+    Everybody sees where everybody is and who is circling, but no heights or climbs.
+    Two circles catch the eye, and three convince. A very long stay suggests a slow
+    climb. Pilots who find that you marked a poor climb will trust you less.
+    """
+}
+
+fn sink_table() -> Text {
+  var rows: List<List<Text>> = [["", "km/h", "sink, m/s", "each km takes", "and costs"]]
+  for speed in Speed.all {
+    rows.push([
+      speed.name,
+      "{speed.km_per_hour}",
+      units.rate(speed.sink),
+      "{speed.seconds} s",
+      units.metres(speed.loss()),
+    ])
+  }
+
+  rows.push(["circling", "", units.rate(glider.circle_sink)])
+  unicode.format_table(rows, [:left, :right, :right, :right, :right]).trim_end()
+}
