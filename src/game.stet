@@ -2,6 +2,7 @@
 import ./cockpit
 import ./flight
 import ./glider { Speed }
+import ./maps
 import ./orders { Order, Page, Refusal, Task }
 import ./pages
 import ./race { Race }
@@ -17,7 +18,7 @@ pub type Game {
 
 pub fn Game.new(seed: Int) -> Game { Game { race: Race.new(Day.new(seed)) } }
 
-pub fn Game.opening(self) -> Text { "{@page(:look)}\n{@prompt()}" }
+pub fn Game.opening(self) -> Text { "{@page(:map)}\n\n{@page(:look)}\n{@prompt()}" }
 
 pub fn Game.reply(edit self, line: Str) -> Text {
   require not @is_over
@@ -54,6 +55,7 @@ fn Game.page(self, page: Page) -> Text {
   view = @race.player_view()
   match page {
     :look => cockpit.panel(view, @speed)
+    :map => maps.in_flight(view)
     :clouds => cockpit.cloud_table(view, view.chart.clouds, @speed)
     :rules => pages.rules()
     :help => pages.help
@@ -61,7 +63,7 @@ fn Game.page(self, page: Page) -> Text {
 }
 
 fn Game.prompt(self) -> Text {
-  task = @interrupted else return "Your order? (go LETTER, climb, circle, course, help)"
+  task = @interrupted else return "Your order? (go LETTER, climb, circle, course, map, help)"
   doing = match task {
     :visit(cell, _) =>
       "to {(@race.day.chart.cloud_at(cell) else panic("a visit is to a cloud")).letter}"

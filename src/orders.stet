@@ -10,7 +10,7 @@ pub type Task =
   | climb(height: Int)  // in centimetres
   | circle(circles: Int)
 
-pub type Page = look | clouds | rules | help
+pub type Page = look | map | clouds | rules | help
 
 pub type Order = fly(Task, Speed?) | carry_on | set_speed(Speed) | show(Page) | quit
 

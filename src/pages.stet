@@ -25,7 +25,7 @@ pub const help = """
   circle [3]   make this many circles, whatever the air is doing
   slow, cruise, fast   set your speed. You can also write: go c fast
   (empty line) carry on with an order that was interrupted
-  look, clouds, rules, help   take no time
+  look, map, clouds, rules, help   take no time
   quit         give up the race
 
   In the list of clouds, "arrive" is your height there in still air, and "climb" is
