@@ -1,7 +1,9 @@
 // Flies one of the player's tasks, a move at a time, until there's something to decide.
 import ./belief { View }
+import ./cockpit
 import ./final_glide
 import ./glider { Glider, Move, Speed }
+import ./lookout { Lookout, Sign }
 import ./orders { Refusal, Task }
 import ./race { Race }
 import ./units
@@ -19,11 +21,18 @@ pub fn fly(edit race: Race, task: Task, speed: Speed) -> Outcome {
   var current = task
   loop {
     before = copy race.player
+    seen_before = copy race.field.lookout
     race.fly(next_move(race.player, current, speed))
     if race.player.status is not :flying { return Outcome { news: [], rest: none } }
 
     rest = rest_of(current, before, race.player)
-    news = own_news(before, race.player_view(), current, speed)
+    view = race.player_view()
+    is_on_final_glide = current is :course and can_finish(race.player, speed)
+    var news = List<Text>()
+    if not is_on_final_glide {
+      news = own_news(before, race.player, current, speed) + rival_news(seen_before, view, current)
+    }
+
     if rest is none or not news.is_empty() { return Outcome { news, rest } }
     current = rest else panic("the task isn't done")
   }
@@ -68,11 +77,8 @@ fn can_finish(own: Glider, speed: Speed) -> Bool { final_glide.report(own, speed
 
 // Returns what one move has changed for the player. A final glide that's going well isn't
 // disturbed.
-fn own_news(before: Glider, view: View, task: Task, speed: Speed) -> List<Text> {
-  own = view.glider
+fn own_news(before: Glider, own: Glider, task: Task, speed: Speed) -> List<Text> {
   var news = List<Text>()
-  if task is :course and can_finish(own, speed) { return news }
-
   if can_finish(own, speed) != can_finish(before, speed) {
     verdict = if can_finish(own, speed) { "now" } else { "no longer" }
     news.push("Home is {verdict} reachable at {speed.name}, in still air.")
@@ -91,4 +97,36 @@ fn own_news(before: Glider, view: View, task: Task, speed: Speed) -> List<Text> 
   }
 
   news
+}
+
+// Returns what the rivals have just given away that might change where a gliding player is heading.
+fn rival_news(before: Lookout, view: View, task: Task) -> List<Text> {
+  var news = List<Text>()
+  if task is :climb(_) | :circle(_) { return news }
+
+  for cloud in cockpit.nearby_clouds(view) {
+    if view.glider.felt.has(cloud.cell) { continue }
+    is_target = task is :visit(target, _) and target == cloud.cell
+    was_marked = view.others().any(other => is_marking(before.sign(other, cloud.cell)))
+    was_passed = view.others().any(other => before.sign(other, cloud.cell) == :passed)
+    for other in view.others() {
+      sign = view.lookout.sign(other, cloud.cell)
+      if sign == before.sign(other, cloud.cell) { continue }
+      if is_target and not was_passed and sign is some(:passed) {
+        news.push("{other.title} flies on past {cloud.letter} without circling.")
+      } else if is_target
+          and sign is some(:left_after(circles))
+          and circles <= belief.convincing_circles {
+        news.push("{other.title} leaves {cloud.letter} after only {circles.with_noun("circle")}.")
+      } else if not is_target and not was_marked and is_marking(sign) {
+        news.push("{other.title} is circling under {cloud.letter}.")
+      }
+    }
+  }
+
+  news
+}
+
+fn is_marking(sign: Sign?) -> Bool {
+  sign is some(seen) and seen.circles() >= belief.marking_circles
 }

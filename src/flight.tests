@@ -1,5 +1,5 @@
 import ./course
-import ./helpers { day_with, spot }
+import ./helpers { Stage, day_with, spot }
 import ./hex { Cell }
 
 test "a visit stops for lift on the way, but not for a dead cloud" {
@@ -7,6 +7,8 @@ test "a visit stops for lift on the way, but not for a dead cloud" {
   task: Task = :visit(spot(9), false)
   expect fly(edit race, task, :cruise)
     == Outcome { news: ["You fly into a thermal of +2.0 m/s on the way."], rest: task }
+  expect fly(edit race, task, :cruise)
+    == Outcome { news: ["Ines flies on past c without circling."], rest: task }
   expect fly(edit race, task, :cruise) == Outcome { news: [], rest: none }
   expect race.player.cell == spot(9)
   expect fly(edit race, task, :cruise) fails Refusal { reason: "You're already there." }
@@ -60,4 +62,31 @@ test "the player is told as soon as sinking air spoils a final glide" {
   expect race.player.to_go() == 20
   _ = fly(edit race, :course, :slow)
   expect race.player.status == :finished
+}
+
+test "a gliding player hears once that a cloud is marked, unless they're going there already" {
+  var stage = Stage.new([(spot(5, 1), 50), (spot(7, -1), 400)])
+  stage.go(:vera, spot(5, 1))
+  stage.circle(:vera, 1)
+  after_one = copy stage.lookout
+  stage.circle(:vera, 1)
+  after_two = copy stage.lookout
+
+  elsewhere: Task = :visit(spot(7, -1), false)
+  expect rival_news(after_one, stage.view(:player), elsewhere) == ["Vera is circling under a."]
+  expect rival_news(after_one, stage.view(:player), :visit(spot(5, 1), false)).is_empty()
+
+  stage.circle(:vera, 1)
+  expect rival_news(after_two, stage.view(:player), elsewhere).is_empty()
+}
+
+test "the player hears when a rival gives up on the cloud that they're heading for" {
+  (circles, news) =
+    each((0, "Vera flies on past a without circling."), (3, "Vera leaves a after only 3 circles."))
+  var stage = Stage.new([(spot(5), 50)])
+  stage.go(:vera, spot(5))
+  stage.circle(:vera, circles)
+  before = copy stage.lookout
+  stage.go(:vera, spot(6))
+  expect rival_news(before, stage.view(:player), :visit(spot(5), false)) == [news]
 }
