@@ -3,13 +3,19 @@
 // A move is flown as soon as it's chosen, but the others only see it when the clock reaches its
 // end. So pilots who choose in the same second all choose from the same picture.
 import ./belief { View }
+import ./diary { Diary }
 import ./glider { Glider, Move }
 import ./lookout { Lookout, Sighting }
 import ./pilots { Pilot }
 import ./sky { Day, Sky }
 import ./tactics { Plan }
 
-pub data Rival { pilot: Pilot, glider: Glider = Glider.new(), plan: Plan = :glide_on }
+pub data Rival {
+  pilot: Pilot,
+  glider: Glider = Glider.new(),
+  plan: Plan = :glide_on,
+  diary: Diary = Diary.new(),
+}
 
 // Returns the second at which the rival's latest move ends, or at which they start.
 pub fn Rival.due(self) -> Int { @pilot.start + @glider.clock }
@@ -32,8 +38,10 @@ fn Field.tick(edit self, day: Day) {
     if rival.due() != @now or rival.glider.status is not :flying { continue }
     view = View { pilot: rival.pilot, glider: rival.glider, chart: day.chart, lookout: @lookout }
     decision = tactics.decide(view, rival.plan)
+    rival.diary.note_beliefs(view)
     rival.plan = decision.plan
     rival.glider.fly(decision.move, day.sky)
+    rival.diary.note_move(decision, rival.glider.cell)
   }
 
   @now += 1
@@ -48,7 +56,12 @@ fn Field.watch_player(edit self, day: Day, seconds: Int, sighting: Sighting) {
   @lookout.record(:player, sighting)
 }
 
-pub type Race { pub readonly day: Day, pub readonly player: Glider, pub readonly field: Field }
+pub type Race {
+  pub readonly day: Day,
+  pub readonly player: Glider,
+  pub readonly player_diary: Diary = Diary.new(),
+  pub readonly field: Field,
+}
   // Everybody flies through the same sky, and feels its true strengths.
   claim @player.flew_through(@day.sky) and @field.flew_through(@day.sky)
 
@@ -64,6 +77,13 @@ pub fn Race.player_view(self) -> View {
 
 pub fn Race.fly(edit self, move: Move) {
   require @player.status is :flying
+
+  @player_diary.note_beliefs(View {
+    pilot: :player,
+    glider: @player,
+    chart: @day.chart,
+    lookout: @field.lookout,
+  })
 
   @player.fly(move, @day.sky)
   @field.watch_player(@day, move.seconds(), lookout.sight(@player))

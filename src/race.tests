@@ -73,3 +73,19 @@ test "no rival acts on a thermal's strength before feeling it, even while others
     }
   }
 }
+
+test "every thermal that was felt has an earlier belief in the pilot's diary" (seed: Int) {
+  race = whole_race(seed)
+  expect race.player.felt.all((cell, _) => race.player_diary.beliefs.has(cell))
+  for rival in race.field.rivals {
+    expect rival.glider.felt.all((cell, _) => rival.diary.beliefs.has(cell))
+  }
+}
+
+test "over a few days, the rivals scout, follow and fake" {
+  diaries =
+    [1, 2, 3, 4, 5].flat_map(seed => whole_race(seed).field.rivals.map(rival => copy rival.diary))
+  expect diaries.any(diary => diary.visits.any((_, plan) => plan is :scout(_)))
+  expect diaries.any(diary => diary.visits.any((_, plan) => plan is :follow(_, :player)))
+  expect diaries.any(diary => not diary.fakes.is_empty())
+}

@@ -1,0 +1,44 @@
+// What a pilot was thinking during the race, kept for the debrief. No choice is made from it.
+import ./belief { Belief, View }
+import ./hex { Cell }
+import ./tactics { Choice, Decision, Plan }
+
+// A fake, with the choices that were weighed as it began.
+pub data Fake { cloud: Cell, weighed: List<Choice> }
+
+pub type Diary {
+  // The last belief about each cloud before the pilot felt it, or left it behind.
+  pub readonly beliefs: Map<Cell, Belief> = Map(),
+  // The plan on which the pilot reached each cloud that they set out for.
+  pub readonly visits: Map<Cell, Plan> = Map(),
+  pub readonly fakes: List<Fake> = [],
+}
+
+pub fn Diary.new() -> Diary { Diary {} }
+
+// A cloud that's further away than this isn't on anybody's mind yet.
+const horizon = 20
+
+// Call this before each move.
+pub fn Diary.note_beliefs(edit self, view: View) {
+  // There's no hindsight: feeling a thermal doesn't change what the pilot had believed of it.
+  claim every cell, _ in view.glider.felt { @beliefs.get(cell) == (old @beliefs).get(cell) }
+
+  own = view.glider
+  for cloud in view.chart.clouds {
+    if own.felt.has(cloud.cell) { continue }
+    route = own.leg.route(own.cell, cloud.cell)
+    is_next_door = own.cell.distance(cloud.cell) == 1
+    if is_next_door or route.detour < route.km <= horizon {
+      @beliefs[cloud.cell] = view.belief(cloud.cell)
+    }
+  }
+}
+
+// Call this after each of a computer pilot's moves, with the cell where it ended.
+pub fn Diary.note_move(edit self, decision: Decision, cell: Cell) {
+  if decision.plan.cloud() == cell { @visits[cell] = decision.plan }
+  if decision.plan is :fake and not @fakes.any(fake => fake.cloud == cell) {
+    @fakes.push(Fake { cloud: cell, weighed: decision.weighed })
+  }
+}
