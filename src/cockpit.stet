@@ -8,16 +8,12 @@ import ./pilots { Pilot }
 import ./sky { Cloud }
 import ./units
 
-const panel_range = 18
-const panel_detour = 6
-
 // Returns the clouds that are worth a pilot's attention: those ahead, and any that are very near.
 pub fn nearby_clouds(view: View) -> List<Cloud> {
   own = view.glider
   view.chart.clouds.filter(cloud => {
     route = own.leg.route(own.cell, cloud.cell)
-    is_ahead = route.detour < route.km <= panel_range and route.detour <= panel_detour
-    is_ahead or 1 <= own.cell.distance(cloud.cell) <= 4
+    route.is_just_ahead() or 1 <= own.cell.distance(cloud.cell) <= 4
   })
 }
 

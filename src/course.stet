@@ -27,6 +27,12 @@ pub fn Leg.to_go(self, from: Cell) -> Int { from.distance(@end) + @beyond }
 // A way to take in a cell: `km` to get there, and `detour` km added to the whole flight.
 pub data Route { km: Int, detour: Int, turns_first: Bool = false }
 
+// Nobody considers a cloud that adds more kilometres than this, unless they're desperate.
+pub const longest_detour = 6
+const horizon = 18
+
+pub fn Route.is_just_ahead(self) -> Bool { @detour < @km <= horizon and @detour <= longest_detour }
+
 // Returns the better of going there now, and going there after the next turnpoint.
 pub fn Leg.route(self, from: Cell, target: Cell) -> Route {
   km = from.distance(target)

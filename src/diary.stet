@@ -3,7 +3,7 @@ import ./belief { Belief, View }
 import ./hex { Cell }
 import ./tactics { Choice, Decision, Plan }
 
-// A fake, with the choices that were weighed as it began.
+// A fake, with the choices that were weighed as it began. The fake itself is the last.
 pub data Fake { cloud: Cell, weighed: List<Choice> }
 
 pub type Diary {
@@ -16,9 +16,6 @@ pub type Diary {
 
 pub fn Diary.new() -> Diary { Diary {} }
 
-// A cloud that's further away than this isn't on anybody's mind yet.
-const horizon = 20
-
 // Call this before each move.
 pub fn Diary.note_beliefs(edit self, view: View) {
   // There's no hindsight: feeling a thermal doesn't change what the pilot had believed of it.
@@ -29,9 +26,7 @@ pub fn Diary.note_beliefs(edit self, view: View) {
     if own.felt.has(cloud.cell) { continue }
     route = own.leg.route(own.cell, cloud.cell)
     is_next_door = own.cell.distance(cloud.cell) == 1
-    if is_next_door or route.detour < route.km <= horizon {
-      @beliefs[cloud.cell] = view.belief(cloud.cell)
-    }
+    if is_next_door or route.is_just_ahead() { @beliefs[cloud.cell] = view.belief(cloud.cell) }
   }
 }
 

@@ -1,5 +1,6 @@
 // One game, as a conversation: each line that the player types gets one reply.
 import ./cockpit
+import ./debrief
 import ./flight
 import ./glider { Speed }
 import ./maps
@@ -79,9 +80,11 @@ pub fn Game.end(edit self) -> Text {
   @is_over = true
   @race.fly_out()
   own = @race.player
-  match own.status {
+  ending = match own.status {
     :finished => "You cross the line in {units.clock(own.clock)}, at {units.metres(own.height)}."
     :landed => "You land in a field, {own.to_go()} km from the finish."
     :flying => "You give up, {own.to_go()} km from the finish."
   }
+
+  "{ending}\n\n{debrief.report(@race)}"
 }

@@ -86,6 +86,10 @@ pub fn Glider.to_go(self) -> Int {
 
 pub fn Glider.is_circling(self) -> Bool { @log.last() is some(entry) and entry.move is :circle }
 
+pub fn Glider.circles_in(self, cell: Cell) -> Int {
+  @log.count(entry => entry.cell == cell and entry.move is :circle)
+}
+
 // Returns the climb that circling here gives, or none if there's no thermal.
 pub fn Glider.climb_here(self) -> Int? { @felt.get(@cell).map(lift => climb_in(lift)) }
 

@@ -1,15 +1,18 @@
 // Draws the country. Each cell is two characters wide: one for the place, and one for a glider.
 import ./belief { View }
 import ./course { Leg }
+import ./glider { Glider }
 import ./hex { Cell }
 import ./pilots { Pilot }
-import ./sky { Chart }
+import ./sky { Chart, Day }
 
 // The course and its clouds, with room for any sinking air beside them.
 const top_row = -15
 const bottom_row = 3
 const first_column = -2
 const last_column = 75
+
+const strong_climb = 300
 
 pub fn in_flight(view: View) -> Text {
   var gliders = Map<Cell, Text>()
@@ -24,6 +27,27 @@ pub fn in_flight(view: View) -> Text {
     {draw(places(view.chart, course.line()), gliders)}
     # home  1 the Mill  2 the Abbey  3 the Lake  a-z clouds  . 1 km of course
     @ you  {rivals}  & several
+    """
+}
+
+// Shows what was hidden, with the way that the player went.
+pub fn revealed(day: Day, player: Glider) -> Text {
+  var air = Map<Cell, Text>()
+  for cell in day.sky.sinks { air[cell] = "~" }
+  for cell, lift in day.sky.thermals {
+    climb = glider.climb_in(lift)
+    air[cell] = if climb >= strong_climb {
+      "^"
+    } else if climb >= belief.poor_climb {
+      "+"
+    } else {
+      " "
+    }
+  }
+
+  """
+    {draw(places(day.chart, player.log.map(entry => entry.cell)), air)}
+    ^ strong climb  + fair climb  ~ sinking air  . your track
     """
 }
 

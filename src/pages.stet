@@ -26,7 +26,7 @@ pub const help = """
   slow, cruise, fast   set your speed. You can also write: go c fast
   (empty line) carry on with an order that was interrupted
   look, map, clouds, rules, help   take no time
-  quit         give up the race
+  quit         give up the race, and see the debrief
 
   In the list of clouds, "arrive" is your height there in still air, and "climb" is
   in m/s. A climb with a ? is only a guess, from what the others have done there.

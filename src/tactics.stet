@@ -1,6 +1,7 @@
 // How a computer pilot chooses a move. Each choice is valued in the seconds that it's expected to
 // save. Heights are in centimetres, and climbs in centimetres a second.
 import ./belief { View }
+import ./course { longest_detour }
 import ./final_glide
 import ./glider { Glider, Move, Speed }
 import ./hex { Cell }
@@ -33,7 +34,6 @@ const fallback_climb = 130
 // A kilometre takes 30 s to fly, and about as long again to climb back.
 const seconds_per_km = 60
 
-const longest_detour = 6
 const change_of_mind_seconds = 15
 const lowest_arrival = 4000
 
@@ -159,8 +159,7 @@ fn plan_for(view: View, cloud: Cell) -> Plan {
 fn weigh_fake(view: View) -> Choice? {
   own = view.glider
   climb = try own.climb_here()
-  circles = belief.convincing_circles
-    - own.log.count(entry => entry.cell == own.cell and entry.move is :circle)
+  circles = belief.convincing_circles - own.circles_in(own.cell)
   if climb >= belief.poor_climb or circles <= 0 { return none }
 
   gain = circles * glider.circle_seconds * climb

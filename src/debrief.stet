@@ -1,0 +1,183 @@
+// After the race, everybody's instruments and diaries are laid beside the real sky.
+import unicode
+import ./belief
+import ./diary { Diary, Fake }
+import ./glider { Glider }
+import ./hex { Cell }
+import ./maps
+import ./pilots { Pilot }
+import ./race { Race }
+import ./sky { Cloud, Day }
+import ./units
+import ./tactics
+
+data Flight { pilot: Pilot, glider: Glider, diary: Diary }
+
+pub fn report(race: Race) -> Text {
+  player = Flight { pilot: :player, glider: race.player, diary: race.player_diary }
+  rivals = race.field.rivals.map(rival => Flight {
+    pilot: rival.pilot,
+    glider: rival.glider,
+    diary: rival.diary,
+  })
+
+  flights = [player] + rivals
+  stories = race.day.chart.clouds.filter_map(cloud => lure_story(race.day, flights, cloud))
+  """
+    THE REAL SKY
+    {maps.revealed(race.day, race.player)}
+
+    BELIEF AND TRUTH
+    The climb that each pilot expected, in m/s, before reaching or passing a cloud.
+    * flew into it   x3 circled there three times   - never gave it a thought
+    {belief_table(race.day, flights)}
+
+    TACTICS
+    {(rivals.map(rival => habits(rival)) + stories).join("\n")}
+
+    RESULTS
+    {results(flights)}
+    """
+}
+
+fn true_climb(day: Day, cloud: Cell) -> Int {
+  glider.climb_in(day.sky.thermals.get(cloud) else panic("every cloud has a thermal"))
+}
+
+fn belief_table(day: Day, flights: [Flight]) -> Text {
+  var rows: List<List<Text>> = [["cloud", "truth"] + flights.map(flight => " {flight.pilot.title}")]
+  for cloud in day.chart.clouds {
+    truth = units.signed_rate(true_climb(day, cloud.cell))
+    rows.push([cloud.letter, truth] + flights.map(flight => belief_text(flight, cloud.cell)))
+  }
+
+  rows.push(["off by", ""] + flights.map(flight => mean_error(day, flight.diary)))
+  unicode.format_table(rows, [:left, :right]).trim_end()
+}
+
+fn belief_text(flight: Flight, cloud: Cell) -> Text {
+  believed = flight.diary.beliefs.get(cloud) else return "  -"
+  circles = flight.glider.circles_in(cloud)
+  visit = if circles > 0 {
+    " x{circles}"
+  } else if flight.glider.felt.has(cloud) {
+    " *"
+  } else {
+    ""
+  }
+
+  "{units.rate(believed.climb).pad_start(4)}{visit}"
+}
+
+fn mean_error(day: Day, diary: Diary) -> Text {
+  errors = diary.beliefs.map((cloud, believed) => (believed.climb - true_climb(day, cloud)).abs())
+  if errors.is_empty() { "  -" } else { units.rate(errors.sum() / errors.size).pad_start(4) }
+}
+
+fn habits(rival: Flight) -> Text {
+  scouted = rival.diary.visits.count((_, plan) => plan is :scout(_))
+  followed = rival.diary.visits.size - scouted
+  "{rival.pilot.title} scouted {scouted.with_noun("cloud")}, followed somebody to {followed} and faked at {rival.diary.fakes.size}."
+}
+
+// Tells the story of a poor climb: who marked it and why, and who came because of that.
+fn lure_story(day: Day, flights: [Flight], cloud: Cloud) -> Text? {
+  truth = true_climb(day, cloud.cell)
+  if truth >= belief.poor_climb { return none }
+
+  visitors = flights.filter(flight => flight.glider.felt.has(cloud.cell))
+  var lines = List<Text>()
+  for flight in visitors.sorted_by(flight => arrival_time(flight, cloud.cell)) {
+    if lured_by(flight, cloud.cell) is some((leader, expected)) {
+      lines.push(
+        "{flight.pilot.title} came after {name_of(leader)}, expecting {units.rate(expected)}."
+      )
+    }
+
+    has_lured = flights.any(
+      other => lured_by(other, cloud.cell) is some((leader, _)) and leader == flight.pilot
+    )
+    lines.append(motive(flight, cloud.cell, has_lured))
+  }
+
+  if lines.is_empty() { return none }
+  "Under {cloud.letter}, where the climb was {units.signed_rate(truth)}:\n  {lines.join("\n  ")}"
+}
+
+fn arrival_time(flight: Flight, cloud: Cell) -> Int {
+  log = flight.glider.log
+  arrival = log.find_where(entry => entry.cell == cloud) else panic("a thermal is felt from inside")
+  flight.pilot.start + log[..=arrival].sum(entry => entry.move.seconds())
+}
+
+// Returns the rival whose circling raised this pilot's hopes of a cloud that they then flew into.
+fn lured_by(flight: Flight, cloud: Cell) -> (Pilot, Int)? {
+  believed = try flight.diary.beliefs.get(cloud)
+  if believed.climb <= belief.average_climb or not flight.glider.felt.has(cloud) { return none }
+  (try believed.leader, believed.climb)
+}
+
+// Says why a pilot circled. A rival's honest climb is only worth a line if it misled somebody.
+fn motive(flight: Flight, cloud: Cell, has_lured: Bool) -> List<Text> {
+  first = flight.glider.log.first_where(entry => entry.cell == cloud and entry.move is :circle)
+    else return []
+  stay = "{flight.glider.circles_in(cloud).with_noun("circle")} from {units.metres(first.height)}"
+  if flight.pilot is :player { return ["You made {stay}."] }
+  if flight.diary.fakes.first_where(fake => fake.cloud == cloud) is some(fake) {
+    return ["{flight.pilot.title} FAKED a climb, and made {stay}.", "  {reckoning(fake)}"]
+  }
+
+  if has_lured { ["{flight.pilot.title} meant it, and made {stay}."] } else { [] }
+}
+
+fn reckoning(fake: Fake) -> Text {
+  gains = fake.weighed.reversed().map(choice => "{plan_name(choice.plan)} {choice.value}")
+  "Seconds to gain: {gains[0]}, and then {gains[1..].join(" or ")}."
+}
+
+fn name_of(pilot: Pilot) -> Text {
+  if pilot is :player { "you" } else { pilot.title }
+}
+
+fn plan_name(plan: tactics.Plan) -> Text {
+  match plan {
+    :scout(_) => "scouting"
+    :follow(_, leader) => "following {name_of(leader)}"
+    :fake => "faking"
+    :climb => "climbing"
+    :glide_on => "gliding on"
+  }
+}
+
+// Finishers are ranked by time, and the rest by how near they got. Equal results share a place.
+fn standing(flown: Glider) -> (Int, Int) {
+  if flown.status is :finished { (0, flown.clock) } else { (1, flown.to_go()) }
+}
+
+fn results(flights: [Flight]) -> Text {
+  var rows: List<List<Text>> = [["", "", "", "km", "circles", "air gave", "sink took"]]
+  for flight in flights.sorted_by(flight => standing(flight.glider)) {
+    flown = flight.glider
+    place = 1 + flights.count(other => standing(other.glider) < standing(flown))
+    circles = flown.log.count(entry => entry.move is :circle)
+    rows.push([
+      "{place}",
+      flight.pilot.title,
+      result_text(flown),
+      "{flown.log.size - circles}",
+      "{circles}",
+      units.metres(flown.log.sum(entry => entry.air * entry.move.seconds())),
+      units.metres(flown.log.sum(entry => entry.move.sink() * entry.move.seconds())),
+    ])
+  }
+
+  unicode.format_table(rows, [:left, :left, :left, :right, :right, :right, :right]).trim_end()
+}
+
+fn result_text(flown: Glider) -> Text {
+  match flown.status {
+    :finished => units.clock(flown.clock)
+    :landed => "landed {flown.to_go()} km out"
+    :flying => "gave up {flown.to_go()} km out"
+  }
+}

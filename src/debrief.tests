@@ -1,0 +1,59 @@
+import ./helpers { day_with, spot }
+
+// The player glides to a dead cloud that the leaders didn't try, and circles there for show.
+fn lure_race(circles: Int) -> Race {
+  lure = spot(9, 2)
+  var race = Race.new(day_with([(lure, 50), (spot(11, -1), 500)]))
+  while race.player.cell != lure { race.fly(race.player.toward(lure, :fast)) }
+  for _ in 0..circles { race.fly(:circle) }
+  race.fly_out()
+  race
+}
+
+test "the player's fake raises the rivals' hopes, and the debrief says who fell for it" {
+  text = report(lure_race(5))
+  expect text.contains("\na        -0.5   1.0 x5   2.2 *    1.7 *    2.3 *    1.4 *\n")
+  expect text.contains("Under a, where the climb was -0.5:\n  You made 5 circles from 342 m.\n")
+  expect text.contains("  Bruno came after you, expecting 2.3.\n")
+
+  without_fake = report(lure_race(0))
+  expect without_fake.contains("\na        -0.5   1.0 *   1.4 *    0.4 *    0.4 *    0.2 *\n")
+  expect not without_fake.contains("Under a")
+}
+
+test "a rival's fake is owned up to, with what they weighed" {
+  var race = Race.new(day_with([(spot(5, 1), 50), (spot(10, -1), 500), (spot(12, 6), 500)]))
+  race.fly_out()
+  text = report(race)
+  expect text.contains(
+    "Ines FAKED a climb, and made 3 circles from 751 m.\n    Seconds to gain: faking "
+  )
+}
+
+test "equal results share a place, and the height is accounted for" {
+  expect report(lure_race(5)).lines().last_items(5) == [
+    "1  Ines   landed 37 km out   48        8     833 m    1,836 m",
+    "1  Vera   landed 37 km out   48        8     833 m    1,836 m",
+    "1  Bruno  landed 37 km out   48        9     933 m    1,944 m",
+    "1  Otto   landed 37 km out   48        8     833 m    1,836 m",
+    "5  You    gave up 71 km out  11        5      52 m      760 m",
+  ]
+}
+
+test "on any day, the debrief has every cloud's true climb, and the quickest finisher wins" (
+  seed: Int,
+) {
+  var race = Race.new(Day.new(seed))
+  race.fly_out()
+  lines = report(race).lines()
+  for cloud in race.day.chart.clouds {
+    row = lines.first_where(line => line.starts_with("{cloud.letter} ")) else panic("no row")
+    shown = row.words().get(1)?.to_float() else panic("no truth")
+    lift = race.day.sky.thermals.get(cloud.cell) else panic("no thermal")
+    expect (shown * 100.0).round() == F64(lift - 100)
+  }
+
+  home = race.field.rivals.filter(rival => rival.glider.status is :finished)
+  winner = home.min_by(rival => rival.glider.clock) else return
+  expect lines[lines.size - 5].starts_with("1  {winner.pilot.title} ")
+}
