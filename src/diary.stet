@@ -12,6 +12,7 @@ pub type Diary {
   // The plan on which the pilot reached each cloud that they set out for.
   pub readonly visits: Map<Cell, Plan> = Map(),
   pub readonly fakes: List<Fake> = [],
+  guesses: Map<Cell, Int> = Map(),  // the player's own, which replace the cockpit's
 }
 
 pub fn Diary.new() -> Diary { Diary {} }
@@ -26,8 +27,20 @@ pub fn Diary.note_beliefs(edit self, view: View) {
     if own.felt.has(cloud.cell) { continue }
     route = own.leg.route(own.cell, cloud.cell)
     is_next_door = own.cell.distance(cloud.cell) == 1
-    if is_next_door or route.is_just_ahead() { @beliefs[cloud.cell] = view.belief(cloud.cell) }
+    if is_next_door or route.is_just_ahead() { @beliefs[cloud.cell] = @belief_in(view, cloud.cell) }
   }
+}
+
+pub fn Diary.note_guess(edit self, view: View, cloud: Cell, climb: Int) {
+  require not view.glider.felt.has(cloud)
+
+  @guesses[cloud] = climb
+  @beliefs[cloud] = @belief_in(view, cloud)
+}
+
+fn Diary.belief_in(self, view: View, cloud: Cell) -> Belief {
+  from_signs = view.belief(cloud)
+  Belief { ..from_signs, climb: @guesses.get(cloud) else from_signs.climb }
 }
 
 // Call this after each of a computer pilot's moves, with the cell where it ended.

@@ -39,6 +39,11 @@ fn Game.obey(edit self, order: Order) -> Text {
       @speed = speed
       @page(:look)
     }
+    :guess(cloud, climb) => {
+      if @race.player.felt.has(cloud) { fail Refusal { reason: "You've felt that one already." } }
+      @race.note_guess(cloud, climb)
+      "Noted for the debrief."
+    }
     :show(page) => @page(page)
     :quit => @end()
   }

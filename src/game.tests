@@ -25,6 +25,14 @@ test "an empty line carries on, at the speed that's set" {
   expect game.race.player.log[flown].move is :glide(_, :fast)
 }
 
+test "the player's own guess is the belief in the debrief, unless it comes too late" {
+  var game = Game.new(3)
+  _ = game.reply("guess a 4.9")
+  _ = game.reply("go a")
+  expect game.reply("guess a 3.8").starts_with("You've felt that one already.")
+  expect game.reply("quit").contains("\na        +3.8   4.9 * ")
+}
+
 // The game has 26 clouds, and Letter picks among them.
 type Letter = Int where 0 <= it < 26
 

@@ -12,7 +12,13 @@ pub type Task =
 
 pub type Page = look | map | clouds | rules | help
 
-pub type Order = fly(Task, Speed?) | carry_on | set_speed(Speed) | show(Page) | quit
+pub type Order =
+  | fly(Task, Speed?)
+  | carry_on
+  | set_speed(Speed)
+  | guess(cloud: Cell, climb: Int)
+  | show(Page)
+  | quit
 
 // The reason is for the player to read. A refused order takes no time.
 pub data Refusal { reason: Text }
@@ -32,6 +38,7 @@ pub fn parse(line: Str, chart: Chart) -> Order {
     ["climb", metres] => :fly(:climb(height_in(metres)), none)
     ["circle"] => :fly(:circle(1), none)
     ["circle", count] => :fly(:circle(count_in(count)), none)
+    ["guess", letter, climb] => :guess(cloud_named(letter, chart), climb_in(climb))
     [word] => single_word(word)
     else => fail Refusal { reason: not_understood }
   }
@@ -57,6 +64,15 @@ fn speed_in(words: [Str]) -> Speed? {
 fn height_in(word: Str) -> Int {
   if word.to_int() is some(metres) and 1 <= metres <= sky.cloudbase / 100 { return metres * 100 }
   fail Refusal { reason: "Give a height in metres, up to the cloudbase of {sky.cloudbase / 100}." }
+}
+
+// No thermal gives a climb outside this range.
+fn climb_in(word: Str) -> Int {
+  if word.to_float() is some(climb) and (climb * 100.0).round().to_int(-100, 500) is some(rate) {
+    return rate
+  }
+
+  fail Refusal { reason: "Give a climb from -1 to 5 m/s, as in: guess c 2.5" }
 }
 
 fn count_in(word: Str) -> Int {

@@ -10,6 +10,7 @@ expect parsed("climb") == :fly(:climb(120_000), none)
 expect parsed("climb 850") == :fly(:climb(85_000), none)
 expect parsed("circle 3") == :fly(:circle(3), none)
 expect parsed("cruise") == :set_speed(:cruise)
+expect parsed("guess a -0.5") == :guess(spot(3), -50)
 expect parsed("rules") == :show(:rules)
 
 test "a mistyped order is refused" {
@@ -23,6 +24,10 @@ test "a mistyped order is refused" {
     "circle 0",
     "é",
     "quit now",
+    "guess a",
+    "guess a nan",
+    "guess a 5.1",
+    "guess a 1e300",
   )
   expect parsed(line) fails Refusal { .. }
 }

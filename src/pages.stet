@@ -25,6 +25,7 @@ pub const help = """
   circle [3]   make this many circles, whatever the air is doing
   slow, cruise, fast   set your speed. You can also write: go c fast
   (empty line) carry on with an order that was interrupted
+  guess c 2.5  say what climb you expect under cloud c, for the debrief
   look, map, clouds, rules, help   take no time
   quit         give up the race, and see the debrief
 

@@ -5,6 +5,7 @@
 import ./belief { View }
 import ./diary { Diary }
 import ./glider { Glider, Move }
+import ./hex { Cell }
 import ./lookout { Lookout, Sighting }
 import ./pilots { Pilot }
 import ./sky { Day, Sky }
@@ -87,6 +88,11 @@ pub fn Race.fly(edit self, move: Move) {
 
   @player.fly(move, @day.sky)
   @field.watch_player(@day, move.seconds(), lookout.sight(@player))
+}
+
+pub fn Race.note_guess(edit self, cloud: Cell, climb: Int) {
+  view = View { pilot: :player, glider: @player, chart: @day.chart, lookout: @field.lookout }
+  @player_diary.note_guess(view, cloud, climb)
 }
 
 // Flies the rivals to the end of their races, once the player's is over.
