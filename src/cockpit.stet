@@ -2,7 +2,7 @@
 import unicode
 import ./belief { View }
 import ./final_glide { Report }
-import ./glider { Glider, Speed }
+import ./glider { Entry, Glider, Speed }
 import ./lookout { Sign }
 import ./pilots { Pilot }
 import ./sky { Cloud }
@@ -107,4 +107,33 @@ fn sign_text(sign: Sign) -> Text {
     :left_after(circles) => "circled x{circles}"
     :passed => "flew on"
   }
+}
+
+const logged_moves = 15
+
+// Shows where the height came from and went to, in the latest moves.
+pub fn flight_log(own: Glider) -> Text {
+  var rows: List<List<Text>> = [["move", "from", "seconds", "air", "sink", "change"]]
+  for entry in own.log.last_items(logged_moves) {
+    change = (entry.air - entry.move.sink()) * entry.move.seconds()
+    rows.push([
+      match entry.move {
+        :glide(_, speed) => "1 km {speed.name}"
+        :circle => "circle"
+      },
+      units.metres(entry.height),
+      "{entry.move.seconds()}",
+      units.exact(entry.air),
+      units.exact(-entry.move.sink()),
+      "{units.exact(change)} m",
+    ])
+  }
+
+  unicode.format_table(rows, [:left, :right, :right, :right, :right, :right]).trim_end()
+}
+
+// Explains height that these moves lost beyond the published sink, if there was any.
+pub fn sink_note(moves: [Entry]) -> Text? {
+  lost = moves.filter(entry => entry.air < 0).sum(entry => -entry.air * entry.move.seconds())
+  if lost == 0 { none } else { "Sinking air cost you an extra {units.metres(lost)}." }
 }

@@ -29,3 +29,21 @@ test "the panel shows what was felt and what was seen, whatever the next thermal
 
 expect report_text(:reachable(40)) == "reachable (+0 m)"
 expect report_text(:short(0)) == "1 m short"
+
+test "the log and the note account for lift and for sinking air" {
+  var stage = Stage.new([(spot(3), 310)])
+  _ = stage.day.sky.sinks.add(spot(2))
+  stage.go(:player, spot(3))
+  stage.circle(:player, 1)
+
+  own = stage.view(:player).glider
+  expect flight_log(own) == """
+    move            from  seconds    air   sink    change
+    1 km cruise  1,000 m       30  +0.00  -1.40  -42.00 m
+    1 km cruise    958 m       30  -1.00  -1.40  -72.00 m
+    1 km cruise    886 m       30  +0.62  -1.40  -23.40 m
+    circle         862 m       20  +3.10  -1.00  +42.00 m
+    """
+  expect sink_note(own.log) == "Sinking air cost you an extra 30 m."
+  expect sink_note(own.log[2..]) is none
+}

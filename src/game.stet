@@ -50,11 +50,15 @@ fn Game.obey(edit self, order: Order) -> Text {
 }
 
 fn Game.fly(edit self, task: Task, speed: Speed) -> Text {
+  earlier_moves = @race.player.log.size
   outcome = flight.fly(edit @race, task, speed)
   @speed = speed
   @interrupted = outcome.rest
   if @race.player.status is not :flying { return @end() }
-  outcome.news.map(item => "* {item}\n").join("") + @page(:look)
+
+  var news = copy outcome.news
+  if cockpit.sink_note(@race.player.log[earlier_moves..]) is some(note) { news.insert(0, note) }
+  news.map(item => "* {item}\n").join("") + @page(:look)
 }
 
 fn Game.page(self, page: Page) -> Text {
@@ -63,6 +67,7 @@ fn Game.page(self, page: Page) -> Text {
     :look => cockpit.panel(view, @speed)
     :map => maps.in_flight(view)
     :clouds => cockpit.cloud_table(view, view.chart.clouds, @speed)
+    :log => cockpit.flight_log(view.glider)
     :rules => pages.rules()
     :help => pages.help
   }

@@ -12,7 +12,9 @@ test "the rules publish the sink rates" {
 test "a page or a refused order changes nothing" {
   var game = Game.new(1)
   before = copy game
-  _ = game.reply(each("look", "map", "clouds", "rules", "help", "", "climb", "go", "go a warp"))
+  _ = game.reply(
+    each("look", "map", "clouds", "log", "rules", "help", "", "climb", "go", "go a warp")
+  )
   expect game == before
 }
 

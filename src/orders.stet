@@ -10,7 +10,7 @@ pub type Task =
   | climb(height: Int)  // in centimetres
   | circle(circles: Int)
 
-pub type Page = look | map | clouds | rules | help
+pub type Page = look | map | clouds | log | rules | help
 
 pub type Order =
   | fly(Task, Speed?)

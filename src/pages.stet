@@ -26,7 +26,8 @@ pub const help = """
   slow, cruise, fast   set your speed. You can also write: go c fast
   (empty line) carry on with an order that was interrupted
   guess c 2.5  say what climb you expect under cloud c, for the debrief
-  look, map, clouds, rules, help   take no time
+  look, map, clouds   show the panel, the map or every cloud
+  log, rules, help    show your latest moves, the sink rates and rules, or this
   quit         give up the race, and see the debrief
 
   In the list of clouds, "arrive" is your height there in still air, and "climb" is

@@ -14,6 +14,11 @@ pub fn signed_rate(per_second: Int) -> Text {
   if text.starts_with("-") { text } else { "+{text}" }
 }
 
+// Writes centimetres as metres, or cm/s as m/s, with a sign and no rounding.
+pub fn exact(hundredths: Int) -> Text {
+  "{if hundredths < 0 { "-" } else { "+" }}{hundredths.abs() / 100}.{(hundredths.abs() % 100).zero_pad(2)}"
+}
+
 pub fn clock(seconds: Int) -> Text { "{seconds / 60}:{(seconds % 60).zero_pad(2)}" }
 
 expect [metres(123_499), metres(99)] == ["1,234 m", "0 m"]
