@@ -78,11 +78,12 @@ fn reputation(view: View, other: Pilot) -> Text {
 
 pub fn cloud_table(view: View, clouds: [Cloud], speed: Speed) -> Text {
   var rows: List<List<Text>> = [["cloud", "km", "detour", "arrive", "climb", "seen there"]]
-  for cloud in clouds { rows.push(cloud_row(view, cloud, speed)) }
+  for cloud in clouds { rows.append(cloud_rows(view, cloud, speed)) }
   unicode.format_table(rows, [:left, :right, :right, :right, :right]).trim_end()
 }
 
-fn cloud_row(view: View, cloud: Cloud, speed: Speed) -> List<Text> {
+// A row has room for two rivals' signs, and any more go on a second row.
+fn cloud_rows(view: View, cloud: Cloud, speed: Speed) -> List<List<Text>> {
   own = view.glider
   route = own.leg.route(own.cell, cloud.cell)
   arrival = own.height - route.km * speed.loss()
@@ -91,14 +92,16 @@ fn cloud_row(view: View, cloud: Cloud, speed: Speed) -> List<Text> {
     view.lookout.sign(other, cloud.cell).map(sign => "{other.title} {sign_text(sign)}")
   })
 
-  [
+  first: List<Text> = [
     if route.turns_first { "{cloud.letter} via {Int(own.leg) + 1}" } else { cloud.letter },
     "{route.km}",
     "+{route.detour}",
     if arrival > 0 { units.metres(arrival) } else { "too far" },
     if own.felt.has(cloud.cell) { units.signed_rate(climb) } else { "{units.rate(climb)}?" },
-    signs.join(", "),
+    signs.first_items(2).join(", "),
   ]
+
+  if signs.size <= 2 { [first] } else { [first, ["", "", "", "", "", signs[2..].join(", ")]] }
 }
 
 fn sign_text(sign: Sign) -> Text {

@@ -47,3 +47,17 @@ test "the log and the note account for lift and for sinking air" {
   expect sink_note(own.log) == "Sinking air cost you an extra 30 m."
   expect sink_note(own.log[2..]) is none
 }
+
+test "a crowded cloud takes two rows" {
+  var stage = Stage.new([(spot(3), 310)])
+  for other in stage.view(:player).others() {
+    stage.go(other, spot(3))
+    stage.circle(other, 2)
+  }
+
+  expect cloud_table(stage.view(:player), stage.day.chart.clouds, :slow) == """
+    cloud  km  detour  arrive  climb  seen there
+    a       3      +0   904 m   3.1?  Ines CIRCLING x2, Vera CIRCLING x2
+                                      Bruno CIRCLING x2, Otto CIRCLING x2
+    """
+}
