@@ -1,3 +1,6 @@
+import ./course
+import ./helpers
+
 test "the rules publish the sink rates" {
   var game = Game.new(1)
   expect game.reply("rules").lines()[..5] == [
@@ -69,4 +72,23 @@ test "whatever is typed, the game asks for an order until it's over" (
     reply = game.reply(line_for(typed))
     expect reply.contains("Your order?") == not game.is_over
   }
+}
+
+test "in still air, the player gets home exactly when the screen says that it's reachable" {
+  speed = each(Speed.all)
+  wasted_circles = each(0, 6, 7, 16, 17)
+
+  // The air is still from 20 km out, which the player reaches at 968 m.
+  var day = helpers.day_with([])
+  for cell in course.line()[1..60] { day.sky.thermals[cell] = 400 }
+  var race = Race.new(day)
+  while race.player.to_go() > 20 { race.fly(race.player.toward(race.player.leg.end, :slow)) }
+  for _ in 0..wasted_circles { race.fly(:circle) }
+
+  var game = Game { race }
+  is_promised = game.reply("look").contains("{speed.name} reachable")
+  var reply = game.reply("home {speed.name}")
+  while not game.is_over { reply = game.reply("") }
+  expect reply.starts_with("You cross the line") == is_promised
+  expect is_promised == (96_800 - 2000 * wasted_circles > 20 * speed.loss())
 }
