@@ -17,3 +17,18 @@
 5. Flying faster always costs more height for each kilometre.
 6. Nobody finishes without flying the whole course, turnpoints in order.
 7. The debrief shows the real sky beside what each pilot believed before finding out.
+
+## Other rules
+The game's `rules` page gives the sink rates and how the air behaves.
+- Pilots start two minutes apart, in the order Ines, Vera, the player, Bruno, Otto. Each is timed from
+  their own start. Those who don't finish are ranked by the distance left, and equal results share a place.
+- Distances are counted on a grid of 1 km hexagons. A move is one kilometre or one circle, in the air
+  of the cell where it ends, and the others see it once it has ended.
+- Reaching 0 m is a landing, even on the finish line. A climb's last circle may end above cloudbase.
+- Flying through a cloud is enough to feel its strength.
+- An order is interrupted by lift on the way, sinking below 250 m, reaching cloudbase, home coming into
+  or out of reach, and, under `course`, a turnpoint. A glide is also interrupted when a rival first
+  marks a cloud ahead, or gives up on the player's. Nothing interrupts a final glide that's reachable.
+- An order that's refused, a page, a guess and a change of speed take no time.
+- A computer pilot never heads for a cloud that it has felt, or stops in a thermal twice.
+- `quit`, or the end of the input, gives up the race. The rivals fly on, and the debrief is printed.
