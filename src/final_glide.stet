@@ -34,7 +34,6 @@ pub fn keeps_its_promise(start: Glider, speed: Speed, sky: Sky) -> Bool {
     spec before = flown
     flown.fly(next_move(flown, speed), sky)
     prove flown.steps_to_go() == before.steps_to_go() - 1
-    prove flown.steps_to_go() * speed.loss() == before.steps_to_go() * speed.loss() - speed.loss()
     prove flown.height >= before.height - speed.loss()
     prove if is_still { flown.height == before.height - speed.loss() }
   }
