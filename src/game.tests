@@ -92,3 +92,68 @@ test "in still air, the player gets home exactly when the screen says that it's 
   expect reply.starts_with("You cross the line") == is_promised
   expect is_promised == (96_800 - 2000 * wasted_circles > 20 * speed.loss())
 }
+
+fn game_after(day: Int, lines: [Str]) -> Game {
+  var game = Game.new(day)
+  for line in lines { _ = game.reply(line) }
+  game
+}
+
+// Gives an order, carries it on to its end, and returns the last reply.
+fn Game.see_through(edit self, line: Str) -> Text {
+  var reply = @reply(line)
+  while @interrupted is not none { reply = @reply("") }
+  reply
+}
+
+// At 31:30 the player is 3 km short of the Abbey, and p is between the Abbey and the Lake.
+fn before_the_abbey() -> Game { game_after(52, ["go e", "climb", "go k", "climb"]) }
+
+test "go rounds the turnpoint that was listed, and not the next one too" {
+  var game = before_the_abbey()
+  expect game.reply("look").contains("\np via 2  14      +2    626 m   1.0?")
+  expect game.reply("go p").lines()[..3] == [
+    "* Sinking air cost you an extra 180 m.",
+    "== 38:30 | 476 m | cruise | 3 km to the Lake, 37 km to home",
+    "Under p: circling gives +4.0 m/s.",
+  ]
+}
+
+test "go flies the listed way at another speed too" {
+  var game = before_the_abbey()
+  reply = game.see_through("go p fast")
+  expect reply.contains("== 37:06 |")
+  expect reply.contains("| fast | 3 km to the Lake, 37 km to home\nUnder p:")
+}
+
+test "an interrupted go carries on along the listed way, and so stays out of a field" {
+  var game = game_after(100, ["go e", "", "climb", "go j", "", "climb"])
+  listed = game.reply("look")
+  expect listed.starts_with("== 25:50 |") and listed.contains("\nr via 2  18 ")
+  interruption = game.reply("go r")
+  expect interruption.contains("== 28:20 |") and interruption.contains("\nUnder l:")
+  expect game.see_through("")
+    .contains("== 34:50 | 226 m | cruise | 5 km to the Lake, 39 km to home\nUnder r:")
+}
+
+test "go leaves the next turnpoint unrounded, even for a cloud that's just beyond it" {
+  var game = game_after(59, ["go f", "climb", "go k", "climb"])
+  listed = game.reply("look")
+  expect listed.starts_with("== 28:20 |") and listed.contains("\nq via 2  16 ")
+  reply = game.see_through("go q")
+  expect reply.contains("== 36:20 |")
+  expect reply.contains(" km to the Lake, ") and reply.contains("\nUnder q:")
+}
+
+test "go flies what the list shows now, once a turnpoint has changed it" {
+  var game = before_the_abbey()
+  listed = game.reply("course")
+  expect listed.contains("* You round the Abbey.\n== 33:00 |") and listed.contains("\np via 3  15 ")
+  expect game.reply("go p").contains("== 40:30 | 308 m | cruise | 32 km to home\nUnder p:")
+}
+
+test "direct ignores the turnpoint that's listed" {
+  var game = before_the_abbey()
+  expect game.reply("direct p")
+    .contains("== 37:30 | 741 m | cruise | 11 km to the Abbey, 57 km to home\nUnder p:")
+}
