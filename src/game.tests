@@ -157,3 +157,79 @@ test "direct ignores the turnpoint that's listed" {
   expect game.reply("direct p")
     .contains("== 37:30 | 741 m | cruise | 11 km to the Abbey, 57 km to home\nUnder p:")
 }
+
+// Returns a game on a real day, with the player `km` along the course and still at launch height.
+fn game_at(seed: Int, km: Int) -> Game {
+  var day = Day.new(seed)
+  for cell in course.line()[1..km + 1] { day.sky.thermals[cell] = 400 }
+  var race = Race.new(day)
+  for _ in 0..km { race.fly(race.player.toward(race.player.leg.end, :slow)) }
+  Game { race }
+}
+
+// A cloud's row in the list, as the player reads it. `arrive` is none if it's "too far".
+data Row { via: Int?, km: Int, arrive: Int? }
+
+fn Game.row(self, letter: Str) -> Row {
+  page = @page(:clouds).replace(",", "")
+  line = page.lines().first_where(line => line.starts_with("{letter} ")) else panic("it's listed")
+  words = line.words().list()
+  (via, at) = if words[1] == "via" { (words[2].to_int(), 3) } else { (none, 1) }
+  Row {
+    via,
+    km: words[at].to_int() else panic("it has a distance"),
+    arrive: words[at + 2].to_int(),
+  }
+}
+
+// What a player may type during an interruption, without giving up the order.
+table Aside | line: Str {
+  panel     | "look"
+  list      | "clouds"
+  guess     | "guess z 2"
+  mistyped  | "go a warp"
+  refused   | "climb 1"
+  slower    | "slow"
+  faster    | "fast"
+}
+
+// Types `go`, carries it on to its end, and compares the glide with the row that was listed.
+fn expect_listed_glide(take game: Game, cloud: sky.Cloud, asides: [Aside]) {
+  row = game.row(cloud.letter)
+  start = copy game.race.player
+  listed_speed = game.speed
+  _ = game.reply("go {cloud.letter}")
+  for aside in asides {
+    if game.interrupted is none { break }
+    _ = game.reply(aside.line)
+    _ = game.reply("")
+  }
+
+  if game.interrupted is not none { _ = game.see_through("") }
+  own = game.race.player
+  moves = own.log[start.log.size..]
+  expect moves.size <= row.km
+  if own.status is not :flying { return }
+
+  expect own.cell == cloud.cell and moves.size == row.km
+  if row.via is some(turnpoint) { expect Int(own.leg) >= turnpoint }
+  if moves.all(entry => entry.move is :glide(_, speed) and speed == listed_speed) {
+    in_still_air = own.height - moves.sum(entry => entry.air * entry.move.seconds())
+    expect row.arrive == if in_still_air > 0 { in_still_air / 100 } else { none }
+  }
+}
+
+// Each run starts from every tenth kilometre, so that even a few runs come near each turnpoint.
+type FirstStart = Int where 0 <= it < 10
+
+test "from anywhere, go flies the listed kilometres, and only the air changes the listed height" (
+  seed: Int,
+  first: FirstStart,
+  speed: Speed,
+  asides: List<Aside>,
+) {
+  for km in first..course.length by 10 {
+    game = Game { ..game_at(seed, km), speed }
+    for cloud in game.race.day.chart.clouds { expect_listed_glide(game, cloud, asides) }
+  }
+}
