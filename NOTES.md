@@ -17,6 +17,10 @@
 5. Flying faster always costs more height for each kilometre.
 6. Nobody finishes without flying the whole course, turnpoints in order.
 7. The debrief shows the real sky beside what each pilot believed before finding out.
+8. `go`, carried on to its end, flies exactly the kilometres listed when I gave the order, unless I land
+   or finish first.
+9. If the air on the way neither rises nor sinks, and I keep the speed that the list was worked out for,
+   I arrive at the listed height.
 
 ## Other rules
 The game's `rules` page gives the sink rates and how the air behaves.
@@ -26,6 +30,9 @@ The game's `rules` page gives the sink rates and how the air behaves.
   of the cell where it ends, and the others see it once it has ended.
 - Reaching 0 m is a landing, even on the finish line. A climb's last circle may end above cloudbase.
 - Flying through a cloud is enough to feel its strength.
+- `go` flies the way that the list shows when the order is given: around the one turnpoint named, if any,
+  and then straight to the cloud. An empty line carries on along that way, even after a page, a guess, a
+  refused order or a change of speed. Typing `go` again is a new order, and flies what the list shows then.
 - An order is interrupted by lift on the way, sinking below 250 m, reaching cloudbase, home coming into
   or out of reach, and, under `course`, a turnpoint. A glide is also interrupted when a rival first
   marks a cloud ahead, or gives up on the player's. Nothing interrupts a final glide that's reachable.

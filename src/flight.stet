@@ -3,8 +3,9 @@ import ./belief { View }
 import ./cockpit
 import ./final_glide
 import ./glider { Glider, Move, Speed }
+import ./hex { Cell }
 import ./lookout { Lookout, Sign }
-import ./orders { Refusal, Task }
+import ./orders { Refusal, Task, Way }
 import ./race { Race }
 import ./units
 import ./sky
@@ -13,6 +14,12 @@ const low_height = 25_000
 
 // `rest` is what's left of a task that was interrupted.
 pub data Outcome { news: List<Text>, rest: Task? }
+
+// Returns the way that the list of clouds shows from here. It may show another after a turnpoint,
+// so a visit that's under way mustn't ask again.
+pub fn listed_way(own: Glider, cloud: Cell) -> Way {
+  if own.leg.route(own.cell, cloud).turns_first { :via(own.leg) } else { :straight }
+}
 
 pub fn fly(edit race: Race, task: Task, speed: Speed) -> Outcome {
   require race.player.status is :flying
@@ -51,10 +58,7 @@ fn refusal(own: Glider, task: Task) -> Text? {
 
 fn next_move(own: Glider, task: Task, speed: Speed) -> Move {
   match task {
-    :visit(cloud, is_direct) => {
-      turns_first = not is_direct and own.leg.route(own.cell, cloud).turns_first
-      own.toward(if turns_first { own.leg.end } else { cloud }, speed)
-    }
+    :visit(cloud, way) => own.toward(if way == :via(own.leg) { own.leg.end } else { cloud }, speed)
     :course => final_glide.next_move(own, speed)
     :climb(_) | :circle(_) => :circle
   }

@@ -4,7 +4,7 @@ import ./hex { Cell }
 
 test "a visit stops for lift on the way, but not for a dead cloud" {
   var race = Race.new(day_with([(spot(2), 50), (spot(4), 300), (spot(9), 0)]))
-  task: Task = :visit(spot(9), false)
+  task: Task = :visit(spot(9), :straight)
   expect fly(edit race, task, :cruise)
     == Outcome { news: ["You fly into a thermal of +2.0 m/s on the way."], rest: task }
   expect fly(edit race, task, :cruise)
@@ -18,9 +18,10 @@ test "a visit stops for lift on the way, but not for a dead cloud" {
 
 test "a visit rounds a turnpoint that's on the way, unless it's direct" {
   cloud = Cell { q: 15, r: -11 }
-  (is_direct, leg) = each((false, course.Leg.abbey), (true, course.Leg.mill))
   var race = Race.new(day_with([(cloud, 300)]))
-  _ = fly(edit race, :visit(cloud, is_direct), :cruise)
+  (way, leg) =
+    each((listed_way(race.player, cloud), course.Leg.abbey), (Way.direct, course.Leg.mill))
+  _ = fly(edit race, :visit(cloud, way), :cruise)
   expect race.player.cell == cloud and race.player.leg == leg
 }
 
@@ -28,7 +29,7 @@ test "endless circling stops at cloudbase, or else with a warning and then on th
   var race = Race.new(day_with([(spot(1), 400)]))
   expect fly(edit race, :circle(1000), :cruise)
     == Outcome { news: ["You're getting low."], rest: :circle(962) }
-  _ = fly(edit race, :visit(spot(1), false), :cruise)
+  _ = fly(edit race, :visit(spot(1), :straight), :cruise)
   expect fly(edit race, :circle(Int.max_value()), :cruise)
     == Outcome { news: ["You're at cloudbase."], rest: none }
   _ = fly(edit race, :course, :cruise)
@@ -72,9 +73,9 @@ test "a gliding player hears once that a cloud is marked, unless they're going t
   stage.circle(:vera, 1)
   after_two = copy stage.lookout
 
-  elsewhere: Task = :visit(spot(7, -1), false)
+  elsewhere: Task = :visit(spot(7, -1), :straight)
   expect rival_news(after_one, stage.view(:player), elsewhere) == ["Vera is circling under a."]
-  expect rival_news(after_one, stage.view(:player), :visit(spot(5, 1), false)).is_empty()
+  expect rival_news(after_one, stage.view(:player), :visit(spot(5, 1), :straight)).is_empty()
 
   stage.circle(:vera, 1)
   expect rival_news(after_two, stage.view(:player), elsewhere).is_empty()
@@ -88,5 +89,5 @@ test "the player hears when a rival gives up on the cloud that they're heading f
   stage.circle(:vera, circles)
   before = copy stage.lookout
   stage.go(:vera, spot(6))
-  expect rival_news(before, stage.view(:player), :visit(spot(5), false)) == [news]
+  expect rival_news(before, stage.view(:player), :visit(spot(5), :straight)) == [news]
 }

@@ -30,6 +30,8 @@ pub fn Game.reply(edit self, line: Str) -> Text {
 
 fn Game.obey(edit self, order: Order) -> Text {
   match order {
+    :go(cloud, speed) =>
+      @fly(:visit(cloud, flight.listed_way(@race.player, cloud)), speed else @speed)
     :fly(task, speed) => @fly(task, speed else @speed)
     :carry_on => {
       task = @interrupted else fail Refusal { reason: "There's no order to carry on with." }

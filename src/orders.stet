@@ -1,11 +1,18 @@
 // Reads the lines that the player types.
+import ./course { Leg }
 import ./glider { Speed }
 import ./hex { Cell }
 import ./sky { Chart }
 
+// The way to a cloud, which is settled when the order is given.
+pub type Way =
+  | via(Leg)  // around the turnpoint at the end of this leg, and then straight
+  | straight  // the list named no turnpoint
+  | direct    // straight, whatever the list says
+
 // Something to fly, which takes several moves and may be interrupted.
 pub type Task =
-  | visit(cloud: Cell, is_direct: Bool)  // unless it's direct, a turnpoint on the way comes first
+  | visit(cloud: Cell, way: Way)
   | course
   | climb(height: Int)  // in centimetres
   | circle(circles: Int)
@@ -13,6 +20,7 @@ pub type Task =
 pub type Page = look | map | clouds | log | rules | help
 
 pub type Order =
+  | go(cloud: Cell, Speed?)  // becomes a visit, by the way that the list shows
   | fly(Task, Speed?)
   | carry_on
   | set_speed(Speed)
@@ -31,8 +39,9 @@ pub fn parse(line: Str, chart: Chart) -> Order {
   match words {
     [] => :carry_on
     ["quit"] => :quit
-    ["go", letter, ..] => :fly(:visit(cloud_named(letter, chart), false), speed_in(words[2..]))
-    ["direct", letter, ..] => :fly(:visit(cloud_named(letter, chart), true), speed_in(words[2..]))
+    ["go", letter, ..] => :go(cloud_named(letter, chart), speed_in(words[2..]))
+    ["direct", letter, ..] =>
+      :fly(:visit(cloud_named(letter, chart), :direct), speed_in(words[2..]))
     ["course" | "home", ..] => :fly(:course, speed_in(words[1..]))
     ["climb"] => :fly(:climb(sky.cloudbase), none)
     ["climb", metres] => :fly(:climb(height_in(metres)), none)

@@ -3,8 +3,8 @@ import ./helpers { day_with, spot }
 fn parsed(line: Str) -> Order { parse(line, day_with([(spot(3), 0), (spot(6), 0)]).chart) }
 
 expect parsed("  ") == :carry_on
-expect parsed(" GO  b ") == :fly(:visit(spot(6), false), none)
-expect parsed("direct a slow") == :fly(:visit(spot(3), true), :slow)
+expect parsed(" GO  b ") == :go(spot(6), none)
+expect parsed("direct a slow") == :fly(:visit(spot(3), :direct), :slow)
 expect parsed("home fast") == :fly(:course, :fast)
 expect parsed("climb") == :fly(:climb(120_000), none)
 expect parsed("climb 850") == :fly(:climb(85_000), none)
