@@ -33,6 +33,8 @@ The game's `rules` page gives the sink rates and how the air behaves.
 - `go` flies the way that the list shows when the order is given: around the one turnpoint named, if any,
   and then straight to the cloud. An empty line carries on along that way, even after a page, a guess, a
   refused order or a change of speed. Typing `go` again is a new order, and flies what the list shows then.
+- If an interrupted `go` is for a cloud that's now listed via a later turnpoint, the prompt says "an empty
+  line carries on straight to p". An interrupted `direct` always says "carries on to p".
 - An order is interrupted by lift on the way, sinking below 250 m, reaching cloudbase, home coming into
   or out of reach, and, under `course`, a turnpoint. A glide is also interrupted when a rival first
   marks a cloud ahead, or gives up on the player's. Nothing interrupts a final glide that's reachable.

@@ -78,8 +78,12 @@ fn Game.page(self, page: Page) -> Text {
 fn Game.prompt(self) -> Text {
   task = @interrupted else return "Your order? (go LETTER, climb, circle, course, map, help)"
   doing = match task {
-    :visit(cell, _) =>
-      "to {(@race.day.chart.cloud_at(cell) else panic("a visit is to a cloud")).letter}"
+    :visit(cell, way) => {
+      cloud = @race.day.chart.cloud_at(cell) else panic("a visit is to a cloud")
+      listed = flight.listed_way(@race.player, cell)
+      is_via_later_turn = way is not :direct and listed is :via(_) and listed != way
+      if is_via_later_turn { "straight to {cloud.letter}" } else { "to {cloud.letter}" }
+    }
     :course => "along the course"
     :climb(_) => "climbing"
     :circle(_) => "circling"

@@ -132,6 +132,7 @@ test "an interrupted go carries on along the listed way, and so stays out of a f
   expect listed.starts_with("== 25:50 |") and listed.contains("\nr via 2  18 ")
   interruption = game.reply("go r")
   expect interruption.contains("== 28:20 |") and interruption.contains("\nUnder l:")
+  expect interruption.ends_with("(an empty line carries on to r)")
   expect game.see_through("")
     .contains("== 34:50 | 226 m | cruise | 5 km to the Lake, 39 km to home\nUnder r:")
 }
@@ -156,6 +157,32 @@ test "direct ignores the turnpoint that's listed" {
   var game = before_the_abbey()
   expect game.reply("direct p")
     .contains("== 37:30 | 741 m | cruise | 11 km to the Abbey, 57 km to home\nUnder p:")
+}
+
+// The player chose r via the Abbey, 15 km away, and is interrupted after 9 km with it rounded.
+fn past_the_abbey() -> Game { game_after(96, ["go e", "climb", "go l", "climb", "go r"]) }
+
+test "the prompt says that it carries on straight, once the list shows a later turnpoint" {
+  var game = past_the_abbey()
+  expect game.reply("look").contains("\nr via 3  11 ")
+  expect game.reply(each(Aside.all).line).ends_with("(an empty line carries on straight to r)")
+
+  flown = game.race.player.log.size
+  expect game.see_through("").contains("4 km to the Lake, 38 km to home\nUnder r:")
+  expect game.race.player.log.size == flown + 6
+}
+
+test "typing go again is a new order, by the way that's listed then" {
+  var game = past_the_abbey()
+  flown = game.race.player.log.size
+  expect game.see_through("go r").contains("\nUnder r:")
+  expect game.race.player.log.size == flown + 11 and game.race.player.leg == :finish
+}
+
+test "the prompt for direct is the same whatever the list shows" {
+  var game = game_after(100, ["go e", "", "climb", "go j", "", "climb"])
+  reply = game.reply("direct r")
+  expect reply.contains("\nr via 2 ") and reply.ends_with("(an empty line carries on to r)")
 }
 
 // Returns a game on a real day, with the player `km` along the course and still at launch height.
@@ -201,7 +228,9 @@ fn expect_listed_glide(take game: Game, cloud: sky.Cloud, asides: [Aside]) {
   _ = game.reply("go {cloud.letter}")
   for aside in asides {
     if game.interrupted is none { break }
-    _ = game.reply(aside.line)
+    is_via_later_turn = game.row(cloud.letter).via is some(now) and now > (row.via else 0)
+    doing = if is_via_later_turn { "straight to" } else { "to" }
+    expect game.reply(aside.line).ends_with("carries on {doing} {cloud.letter})")
     _ = game.reply("")
   }
 
