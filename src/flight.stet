@@ -15,18 +15,69 @@ const low_height = 25_000
 // `rest` is what's left of a task that was interrupted.
 pub data Outcome { news: List<Text>, rest: Task? }
 
+spec fn km_left(own: Glider, cloud: Cell, way: Way) -> Int {
+  if way != :via(own.leg) { return own.cell.steps_to(cloud) }
+  own.cell.steps_to(own.leg.end) + own.leg.end.steps_to(cloud)
+}
+
+// Returns true unless the way names a turnpoint that's neither rounded nor next, or one that the
+// cloud may come before.
+spec fn can_follow(own: Glider, cloud: Cell, way: Way) -> Bool {
+  :via(leg) = way else return true
+  if leg != own.leg { return Int(leg) < Int(own.leg) }
+  leg is not :finish
+    and own.cell.steps_to(cloud) + cloud.steps_to(leg.end) > own.cell.steps_to(leg.end)
+}
+
+// Returns true if each move since `start` has taken a kilometre off the way.
+spec fn has_followed(start: Glider, own: Glider, cloud: Cell, way: Way) -> Bool {
+  can_follow(own, cloud, way)
+    and own.log.size - start.log.size == km_left(start, cloud, way) - km_left(own, cloud, way)
+}
+
+// Returns true if the moves since `start` cost just this speed's sink, or else met moving air.
+spec fn has_glided(start: Glider, own: Glider, speed: Speed) -> Bool {
+  own.log.size >= start.log.size
+    and if (every i in start.log.size..own.log.size { own.log[i].air == 0 }) {
+      own.height == start.height - (own.log.size - start.log.size) * speed.loss()
+    }
+}
+
 // Returns the way that the list of clouds shows from here. It may show another after a turnpoint,
 // so a visit that's under way mustn't ask again.
 pub fn listed_way(own: Glider, cloud: Cell) -> Way {
+  claim km_left(own, cloud, result) == own.leg.route(own.cell, cloud).km
+  claim can_follow(own, cloud, result)
+
   if own.leg.route(own.cell, cloud).turns_first { :via(own.leg) } else { :straight }
 }
 
 pub fn fly(edit race: Race, task: Task, speed: Speed) -> Outcome {
   require race.player.status is :flying
 
+  // However often it's interrupted, a visit ends at its cloud after exactly its way's kilometres.
+  spec start = old race.player
+  claim if succeeds
+      and task is :visit(cloud, way)
+      and can_follow(start, cloud, way)
+      and race.player.status is :flying {
+    has_followed(start, race.player, cloud, way) and match result.rest {
+      some(rest) => rest == task and race.player.cell != cloud
+      none => race.player.cell == cloud and km_left(race.player, cloud, way) == 0
+    }
+  }
+
+  claim if task is :visit(..) { has_glided(start, race.player, speed) }
+
   if refusal(race.player, task) is some(reason) { fail Refusal { reason } }
   var current = task
   loop {
+    invariant race.player.status is :flying
+    invariant if task is :visit(..) { current == task and has_glided(start, race.player, speed) }
+    invariant if task is :visit(cloud, way) and can_follow(start, cloud, way) {
+      has_followed(start, race.player, cloud, way)
+    }
+
     before = copy race.player
     seen_before = copy race.field.lookout
     race.fly(next_move(race.player, current, speed))
