@@ -1,12 +1,7 @@
 # Notes
 
 ## Open questions about the spec
-- Is height one of the instruments that opponents never see? It's taken to be, so nobody can tell a
-  climb from a fake by watching it. A landing or a finish is seen by all.
-- The spec doesn't say how a pilot would find a thermal. Here each one is under a cloud that everybody
-  can see. All clouds look alike, and many have nothing worth stopping for.
-- The program can't know what the player believed. The debrief uses the estimate that the cockpit
-  showed, unless the player gave their own with `guess`.
+None.
 
 ## Rules that must always hold
 1. My height changes only by the published sink rates and the air that I really flew through. The same
@@ -24,6 +19,12 @@
 
 ## Other rules
 The game's `rules` page gives the sink rates and how the air behaves.
+- Height is one of the instruments that opponents never see, so nobody can tell a climb from a fake by
+  watching it. A landing or a finish is seen by all.
+- Each thermal is under a cloud that everybody can see. All clouds look alike, and many have nothing
+  worth stopping for.
+- In the debrief, the player's belief is the estimate that the cockpit showed, unless they gave their
+  own with `guess`.
 - Pilots start two minutes apart, in the order Ines, Vera, the player, Bruno, Otto. Each is timed from
   their own start. Those who don't finish are ranked by the distance left, and equal results share a place.
 - Distances are counted on a grid of 1 km hexagons. A move is one kilometre or one circle, in the air
