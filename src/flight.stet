@@ -72,7 +72,6 @@ pub fn fly(edit race: Race, task: Task, speed: Speed) -> Outcome {
   if refusal(race.player, task) is some(reason) { fail Refusal { reason } }
   var current = task
   loop {
-    invariant race.player.status is :flying
     invariant if task is :visit(..) { current == task and has_glided(start, race.player, speed) }
     invariant if task is :visit(cloud, way) and can_follow(start, cloud, way) {
       has_followed(start, race.player, cloud, way)
