@@ -19,6 +19,34 @@ pub fn day_with(thermals: [(Cell, Lift)]) -> Day {
   Day { chart: Chart { clouds }, sky: Sky { thermals: Map.of_pairs(thermals) } }
 }
 
+// Returns a day with the same clouds and the opposite air, except where these gliders have been.
+// Good clouds are dead and poor ones are strong, and still air and sinking air have changed places.
+pub fn opposite_day(day: Day, gliders: [Glider]) -> Day {
+  known = Set.of(gliders.flat_map(flown => flown.log.map(entry => entry.cell)))
+  var air = Sky {}
+  for cell, lift in day.sky.thermals {
+    air.thermals[cell] = if known.has(cell) { lift } else if lift >= 250 { 0 } else { 500 }
+  }
+
+  for cell in country {
+    if day.sky.sinks.has(cell) == known.has(cell) { _ = air.sinks.add(cell) }
+  }
+
+  Day { chart: day.chart, sky: air }
+}
+
+// Every cell that a glider or a patch of sinking air can be in.
+pub const country: List<Cell> = cells_of_country()
+
+fn cells_of_country() -> List<Cell> {
+  var cells = List<Cell>()
+  for r in -15..=3 {
+    for q in -3..=37 { cells.push(Cell { q, r }) }
+  }
+
+  cells
+}
+
 pub data Stage { day: Day, gliders: List<Glider>, lookout: Lookout }
 
 pub fn Stage.new(thermals: [(Cell, Lift)]) -> Stage {

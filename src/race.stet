@@ -21,6 +21,24 @@ pub data Rival {
 // Returns the second at which the rival's latest move ends, or at which they start.
 pub fn Rival.due(self) -> Int { @pilot.start + @glider.clock }
 
+// Chooses and flies the rival's next move, if it's time for one.
+fn Rival.tick(edit self, now: Int, day: Day, seen: Lookout) {
+  if @due() != now or @glider.status is not :flying { return }
+  view = View { pilot: @pilot, glider: @glider, chart: day.chart, lookout: seen }
+  decision = tactics.decide(view, @plan)
+  @diary.note_beliefs(view)
+  @plan = decision.plan
+  @glider.fly(decision.move, day.sky)
+  @diary.note_move(decision, @glider.cell)
+}
+
+// This is `tick` for claims, which can't edit a value.
+fn Rival.ticked(self, now: Int, day: Day, seen: Lookout) -> Rival {
+  var after = copy self
+  after.tick(now, day, seen)
+  after
+}
+
 // The race without the player's glider, which the rivals' code is never given.
 pub type Field {
   pub readonly rivals: List<Rival>,
@@ -34,16 +52,15 @@ spec fn Field.flew_through(self, sky: Sky) -> Bool {
 
 fn Field.tick(edit self, day: Day) {
   claim if (old self).flew_through(day.sky) { @flew_through(day.sky) }
+  claim @now == old @now + 1 and @rivals.size == (old @rivals).size
 
-  for edit rival in @rivals {
-    if rival.due() != @now or rival.glider.status is not :flying { continue }
-    view = View { pilot: rival.pilot, glider: rival.glider, chart: day.chart, lookout: @lookout }
-    decision = tactics.decide(view, rival.plan)
-    rival.diary.note_beliefs(view)
-    rival.plan = decision.plan
-    rival.glider.fly(decision.move, day.sky)
-    rival.diary.note_move(decision, rival.glider.cell)
+  // No rival's turn reads or changes another rival.
+  claim every seat, rival in old @rivals {
+    rival.ticked(old @now, day, old @lookout) returns _
+      and identical(@rivals[seat], rival.ticked(old @now, day, old @lookout))
   }
+
+  for edit rival in @rivals { rival.tick(@now, day, @lookout) }
 
   @now += 1
   for rival in @rivals {
@@ -112,4 +129,56 @@ pub fn rivals_ignore_instruments(take a: Race, take b: Race, move: Move) -> Proo
   a.fly(move)
   b.fly(move)
   proof_only(if lookout.sight(a.player) == lookout.sight(b.player) { identical(a.field, b.field) })
+}
+
+spec fn Rival.chose_as(self, other: Rival) -> Bool {
+  @plan == other.plan
+    and identical(@diary, other.diary)
+    and @glider.cell == other.glider.cell
+    and @glider.log.last()?.move == other.glider.log.last()?.move
+}
+
+// Returns true if a rival has done the same on two days, and ended up the same too unless the air
+// that the move met was different.
+spec fn keeps_in_step(a: Rival, b: Rival, sky_a: Sky, sky_b: Sky) -> Bool {
+  cell = a.glider.cell
+  is_same_air = sky_a.thermals.get(cell) == sky_b.thermals.get(cell)
+    and sky_a.sinks.has(cell) == sky_b.sinks.has(cell)
+  a.chose_as(b) and if is_same_air { identical(a, b) }
+}
+
+proof fn turn_ignores_sky(rival: Rival, now: Int, a: Day, b: Day, seen: Lookout) {
+  require identical(a.chart, b.chart)
+
+  claim if rival.ticked(now, a, seen) returns on_a {
+    if rival.ticked(now, b, seen) returns on_b { keeps_in_step(on_a, on_b, a.sky, b.sky) }
+  }
+}
+
+// This states the rules about hidden air and the other rivals' instruments. Take two fields in
+// which one rival is the same, and has seen the same. The air may differ anywhere, and the other
+// rivals in any way. That rival does the same in both.
+pub fn rival_ignores_what_is_hidden(
+  take a: Field,
+  take b: Field,
+  day_a: Day,
+  day_b: Day,
+  seat: Size,
+) -> ProofOnly<Bool> {
+  require seat < a.rivals.size, seat < b.rivals.size, a.now == b.now
+  proved require identical(a.rivals[seat], b.rivals[seat])
+  proved require identical(a.lookout, b.lookout), identical(day_a.chart, day_b.chart)
+
+  claim result
+
+  spec before = a
+  spec rival = a.rivals[seat]
+  a.tick(day_a)
+  b.tick(day_b)
+  prove rival.ticked(before.now, day_a, before.lookout) returns _
+  prove rival.ticked(before.now, day_b, before.lookout) returns _
+  prove identical(a.rivals[seat], rival.ticked(before.now, day_a, before.lookout))
+  prove identical(b.rivals[seat], rival.ticked(before.now, day_b, before.lookout))
+  proof turn_ignores_sky(rival, before.now, day_a, day_b, before.lookout)
+  proof_only(keeps_in_step(a.rivals[seat], b.rivals[seat], day_a.sky, day_b.sky))
 }

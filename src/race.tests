@@ -1,4 +1,4 @@
-import ./helpers { day_with, spot }
+import ./helpers { day_with, opposite_day, spot }
 
 // Flies the player's glider by the rivals' own tactics.
 fn whole_race(seed: Int) -> Race {
@@ -71,6 +71,28 @@ test "no rival acts on a thermal's strength before feeling it, even while others
           and rival.glider.height == b.rivals[seat].glider.height
       }
     }
+  }
+}
+
+type Seat = Int where 0 <= it < 4
+
+test "each of a rival's choices is the same if all unfelt air is the opposite, and the others' instruments are blank" (
+  seed: Int,
+  seat: Seat,
+) {
+  day = Day.new(seed)
+  var field = Field { rivals: pilots.rivals().map(pilot => Rival { pilot }) }
+  while field.rivals[seat].glider.status is :flying {
+    while field.rivals[seat].due() != field.now { field.tick(day) }
+
+    var other = Field { ..field, rivals: pilots.rivals().map(pilot => Rival { pilot }) }
+    other.rivals[seat] = field.rivals[seat]
+    other.tick(opposite_day(day, [field.rivals[seat].glider]))
+    field.tick(day)
+
+    (real, twin) = (field.rivals[seat], other.rivals[seat])
+    expect real.glider.log.last()?.move == twin.glider.log.last()?.move
+    expect real.plan == twin.plan and real.diary == twin.diary
   }
 }
 
