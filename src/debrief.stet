@@ -14,23 +14,25 @@ import ./tactics
 data Flight { pilot: Pilot, glider: Glider, diary: Diary }
 
 pub fn report(race: Race) -> Text {
+  secrets = race.secrets()
+  day = secrets.day
   player = Flight { pilot: :player, glider: race.player, diary: race.player_diary }
-  rivals = race.field.rivals.map(rival => Flight {
+  rivals = secrets.rivals.map(rival => Flight {
     pilot: rival.pilot,
     glider: rival.glider,
     diary: rival.diary,
   })
 
   flights = [player] + rivals
-  stories = race.day.chart.clouds.filter_map(cloud => lure_story(race.day, flights, cloud))
+  stories = day.chart.clouds.filter_map(cloud => lure_story(day, flights, cloud))
   """
     THE REAL SKY
-    {maps.revealed(race.day, race.player)}
+    {maps.revealed(day, race.player)}
 
     BELIEF AND TRUTH
     The climb that each pilot expected, in m/s, before reaching or passing a cloud.
     * flew into it   x3 circled there three times   - never gave it a thought
-    {belief_table(race.day, flights)}
+    {belief_table(day, flights)}
 
     TACTICS
     {(rivals.map(rival => habits(rival)) + stories).join("\n")}

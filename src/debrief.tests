@@ -46,14 +46,14 @@ test "on any day, the debrief has every cloud's true climb, and the quickest fin
   var race = Race.new(Day.new(seed))
   race.fly_out()
   lines = report(race).lines()
-  for cloud in race.day.chart.clouds {
+  for cloud in race.secrets().day.chart.clouds {
     row = lines.first_where(line => line.starts_with("{cloud.letter} ")) else panic("no row")
     shown = row.words().get(1)?.to_float() else panic("no truth")
-    lift = race.day.sky.thermals.get(cloud.cell) else panic("no thermal")
+    lift = race.secrets().day.sky.thermals.get(cloud.cell) else panic("no thermal")
     expect (shown * 100.0).round() == F64(lift - 100)
   }
 
-  home = race.field.rivals.filter(rival => rival.glider.status is :finished)
+  home = race.secrets().rivals.filter(rival => rival.glider.status is :finished)
   winner = home.min_by(rival => rival.glider.clock) else return
   expect lines[lines.size - 5].starts_with("1  {winner.pilot.title} ")
 }

@@ -78,7 +78,7 @@ pub fn fly(edit race: Race, task: Task, speed: Speed) -> Outcome {
     }
 
     before = copy race.player
-    seen_before = copy race.field.lookout
+    seen_before = copy race.player_view().lookout
     race.fly(next_move(race.player, current, speed))
     if race.player.status is not :flying { return Outcome { news: [], rest: none } }
 

@@ -19,12 +19,22 @@ pub type Game {
 
 pub fn Game.new(seed: Int) -> Game { Game { race: Race.new(Day.new(seed)) } }
 
-pub fn Game.opening(self) -> Text { "{@page(:map)}\n\n{@page(:look)}\n{@prompt()}" }
+pub fn Game.opening(self) -> Text {
+  claim Race.secrets never called
+
+  "{@page(:map)}\n\n{@page(:look)}\n{@prompt()}"
+}
 
 pub fn Game.reply(edit self, line: Str) -> Text {
   require not @is_over
 
-  text = @obey(orders.parse(line, @race.day.chart)) catch Refusal(refusal) { refusal.reason }
+  // No page, news, refusal or prompt is made from the real sky or the rivals' instruments.
+  claim if not @is_over { Race.secrets never called }
+
+  text = @obey(orders.parse(line, @race.player_view().chart)) catch Refusal(refusal) {
+    refusal.reason
+  }
+
   if @is_over { text } else { "{text}\n{@prompt()}" }
 }
 
@@ -79,7 +89,7 @@ fn Game.prompt(self) -> Text {
   task = @interrupted else return "Your order? (go LETTER, climb, circle, course, map, help)"
   doing = match task {
     :visit(cell, way) => {
-      cloud = @race.day.chart.cloud_at(cell) else panic("a visit is to a cloud")
+      cloud = @race.player_view().chart.cloud_at(cell) else panic("a visit is to a cloud")
       listed = flight.listed_way(@race.player, cell)
       is_via_later_turn = way is not :direct and listed is :via(_) and listed != way
       if is_via_later_turn { "straight to {cloud.letter}" } else { "to {cloud.letter}" }
@@ -103,4 +113,12 @@ pub fn Game.end(edit self) -> Text {
   }
 
   "{ending}\n\n{debrief.report(@race)}"
+}
+
+// Every page, and the prompt, is the same whatever the unfelt air and the rivals' instruments hold.
+pub proof fn screens_ignore_what_is_hidden(a: Game, b: Game, page: Page) {
+  require a.race.looks_like(b.race), a.speed == b.speed, a.interrupted == b.interrupted
+
+  claim a.page(page) == b.page(page)
+  claim a.prompt() == b.prompt()
 }

@@ -259,6 +259,6 @@ test "from anywhere, go flies the listed kilometres, and only the air changes th
 ) {
   for km in first..course.length by 10 {
     game = Game { ..game_at(seed, km), speed }
-    for cloud in game.race.day.chart.clouds { expect_listed_glide(game, cloud, asides) }
+    for cloud in game.race.player_view().chart.clouds { expect_listed_glide(game, cloud, asides) }
   }
 }

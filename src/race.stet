@@ -40,11 +40,7 @@ fn Rival.ticked(self, now: Int, day: Day, seen: Lookout) -> Rival {
 }
 
 // The race without the player's glider, which the rivals' code is never given.
-pub type Field {
-  pub readonly rivals: List<Rival>,
-  pub readonly lookout: Lookout = Lookout.new(),
-  pub readonly now: Int = 0,
-}
+pub type Field { rivals: List<Rival>, lookout: Lookout = Lookout.new(), now: Int = 0 }
 
 spec fn Field.flew_through(self, sky: Sky) -> Bool {
   every rival in @rivals { rival.glider.flew_through(sky) }
@@ -74,11 +70,12 @@ fn Field.watch_player(edit self, day: Day, seconds: Int, sighting: Sighting) {
   @lookout.record(:player, sighting)
 }
 
+// The private fields hold what the player mustn't be shown in flight.
 pub type Race {
-  pub readonly day: Day,
+  day: Day,
   pub readonly player: Glider,
   pub readonly player_diary: Diary = Diary.new(),
-  pub readonly field: Field,
+  field: Field,
 }
   // Everybody flies through the same sky, and feels its true strengths.
   claim @player.flew_through(@day.sky) and @field.flew_through(@day.sky)
@@ -91,6 +88,19 @@ pub fn Race.new(take day: Day) -> Race {
 
 pub fn Race.player_view(self) -> View {
   View { pilot: :player, glider: @player, chart: @day.chart, lookout: @field.lookout }
+}
+
+pub data Secrets { day: read Day, rivals: [Rival] }
+
+// This is the only way to the real sky and the rivals' instruments, and package.stet keeps it for
+// the debrief.
+pub fn Race.secrets(self) -> Secrets { Secrets { day: @day, rivals: @field.rivals } }
+
+// Returns true if the player has seen and felt the same in both races. The rest may differ.
+pub spec fn Race.looks_like(self, other: Race) -> Bool {
+  identical(@player, other.player)
+    and identical(@day.chart, other.day.chart)
+    and identical(@field.lookout, other.field.lookout)
 }
 
 pub fn Race.fly(edit self, move: Move) {
