@@ -13,6 +13,19 @@ fn whole_race(seed: Int) -> Race {
   race
 }
 
+// Returns the same race on another day, whose air must be the same wherever the player has been.
+// The rivals look the same, but their instruments hold what their moves would have met on that day.
+pub fn moved_to(race: Race, take day: Day) -> Race {
+  var field = copy race.field
+  for edit rival in field.rivals {
+    for entry in replace(edit rival.glider, Glider.new()).log {
+      if rival.glider.status is :flying { rival.glider.fly(entry.move, day.sky) }
+    }
+  }
+
+  Race { day, player: race.player, player_diary: race.player_diary, field }
+}
+
 test "on any day, every flight ends" (seed: Int) {
   expect whole_race(seed).field.rivals.all(rival => rival.glider.status is not :flying)
 }
