@@ -1,7 +1,7 @@
 // Flies one of the player's tasks, a move at a time, until there's something to decide.
 import ./belief { View }
 import ./cockpit
-import ./final_glide
+import ./final_glide { margin }
 import ./glider { Glider, Move, Speed }
 import ./hex { Cell }
 import ./lookout { Lookout, Sign }
@@ -43,6 +43,23 @@ spec fn has_glided(start: Glider, own: Glider, speed: Speed) -> Bool {
     }
 }
 
+// Returns true if only the air has changed the final glide's margin since `start`.
+spec fn is_on_course(start: Glider, own: Glider, speed: Speed) -> Bool {
+  is_still = every i in start.log.size..own.log.size { own.log[i].air == 0 }
+  has_no_sink = every i in start.log.size..own.log.size { own.log[i].air >= 0 }
+  own.log.size >= start.log.size
+    and (if has_no_sink { margin(own, speed) >= margin(start, speed) })
+    and if is_still { margin(own, speed) == margin(start, speed) }
+}
+
+// The order may stop anywhere but in the air with home in reach.
+proof fn margin_settles_glide(start: Glider, own: Glider, speed: Speed) {
+  claim if is_on_course(start, own, speed)
+      and (own.status is not :flying or margin(own, speed) <= 0) {
+    final_glide.bears_out(start, own, speed)
+  }
+}
+
 // Returns the way that the list of clouds shows from here. It may show another after a turnpoint,
 // so a visit that's under way mustn't ask again.
 pub fn listed_way(own: Glider, cloud: Cell) -> Way {
@@ -68,6 +85,14 @@ pub fn fly(edit race: Race, task: Task, speed: Speed) -> Outcome {
   }
 
   claim if task is :visit(..) { has_glided(start, race.player, speed) }
+  claim if task is :visit(cloud, _) { fails == (cloud == start.cell) }
+
+  // A final glide is never refused. If it's reachable, this one order gets home.
+  claim if task is :course {
+    succeeds and final_glide.bears_out(start, race.player, speed)
+  }
+
+  claim if fails { identical(race, old race) }
 
   if refusal(race.player, task) is some(reason) { fail Refusal { reason } }
   var current = task
@@ -77,9 +102,14 @@ pub fn fly(edit race: Race, task: Task, speed: Speed) -> Outcome {
       has_followed(start, race.player, cloud, way)
     }
 
+    invariant if task is :course { current == task and is_on_course(start, race.player, speed) }
+
     before = copy race.player
     seen_before = copy race.player_view().lookout
     race.fly(next_move(race.player, current, speed))
+    prove if task is :course { race.player.steps_to_go() == before.steps_to_go() - 1 }
+    prove if task is :course { is_on_course(start, race.player, speed) }
+    proof margin_settles_glide(start, race.player, speed)
     if race.player.status is not :flying { return Outcome { news: [], rest: none } }
 
     rest = rest_of(current, before, race.player)

@@ -1,6 +1,7 @@
 // One game, as a conversation: each line that the player types gets one reply.
 import ./cockpit
 import ./debrief
+import ./final_glide { bears_out }
 import ./flight
 import ./glider { Speed }
 import ./maps
@@ -39,6 +40,16 @@ pub fn Game.reply(edit self, line: Str) -> Text {
 }
 
 fn Game.obey(edit self, order: Order) -> Text {
+  // `home` flies the final glide at the speed that's named or set, and so does carrying on with it.
+  spec start = old @race.player
+  claim if order is :fly(:course, speed) {
+    succeeds and bears_out(start, @race.player, speed else old @speed)
+  }
+
+  claim if order is :carry_on and old @interrupted == :course {
+    succeeds and bears_out(start, @race.player, old @speed)
+  }
+
   match order {
     :go(cloud, speed) =>
       @fly(:visit(cloud, flight.listed_way(@race.player, cloud)), speed else @speed)

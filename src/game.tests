@@ -1,5 +1,6 @@
 import ./course
 import ./helpers { opposite_day }
+import ./hex
 import ./race { moved_to }
 import ./tactics
 
@@ -262,6 +263,72 @@ test "from anywhere, go flies the listed kilometres, and only the air changes th
   for km in first..course.length by 10 {
     game = Game { ..game_at(seed, km), speed }
     for cloud in game.race.player_view().chart.clouds { expect_listed_glide(game, cloud, asides) }
+  }
+}
+
+// Returns the spare metres that the panel reports for a final glide, or none if it's short.
+fn Game.reported_spare(self, speed: Speed) -> Int? {
+  (_, rest) = @page(:look).cut_text("{speed.name} reachable (+")
+  (try rest).cut(' ').0.replace(",", "").to_int() else panic("it has a figure")
+}
+
+test "home rounds the Lake on a final glide, and gets there exactly when the screen says so" {
+  to_go = each(35..=39)
+  (circles, metres) = each((1, 1060), (2, 1120), (3, 1180), (4, 1240))
+  var day = helpers.day_with([])
+  for cell in course.line()[1..=80 - to_go] { day.sky.thermals[cell] = 400 }
+  var game = Game { race: Race.new(day) }
+  while game.race.player.to_go() > to_go {
+    game.race.fly(final_glide.next_move(game.race.player, :slow))
+  }
+
+  for _ in 0..circles { game.race.fly(:circle) }
+  expect game.race.player.leg == :lake
+
+  spare = metres - 32 * to_go
+  expect game.reported_spare(:slow) == if spare > 0 { spare } else { none }
+  if spare > 0 {
+    expect game.reply("home slow").lines()[0].ends_with(", at {spare} m.")
+    expect game.race.player.status == :finished
+  } else {
+    expect game.see_through("home slow").starts_with("You land in a field")
+  }
+}
+
+// Types `home`, and compares the whole glide with what the panel reported.
+fn expect_reported_glide(take game: Game, speed: Speed, is_named: Bool) {
+  reported = game.reported_spare(speed)
+  start = copy game.race.player
+  if not is_named { _ = game.reply(speed.name) }
+  _ = game.reply(if is_named { "home {speed.name}" } else { "home" })
+  was_interrupted = not game.is_over
+  if was_interrupted { _ = game.see_through("") }
+
+  own = game.race.player
+  moves = own.log[start.log.size..]
+  if reported is some(spare) and moves.all(entry => entry.air >= 0) {
+    expect own.status == :finished and not was_interrupted
+    expect (own.height - moves.sum(entry => entry.air * entry.move.seconds())) / 100 == spare
+  }
+
+  if reported is none and moves.all(entry => entry.air <= 0) { expect own.status == :landed }
+}
+
+type Circles = Int where 0 <= it <= 8
+type KmAside = Int where 0 <= it <= 3
+
+test "from on or off the course, home bears out the panel unless it meets other air" (
+  seed: Int,
+  circles: Circles,
+  heading: hex.Heading,
+  aside: KmAside,
+  is_named: Bool,
+) {
+  for km in [40, 43, 44, 45, 46, 52, 60, 70] {
+    var game = game_at(seed, km)
+    for _ in 0..circles { game.race.fly(:circle) }
+    for _ in 0..aside { game.race.fly(:glide(heading, :slow)) }
+    for speed in Speed.all { expect_reported_glide(game, speed, is_named) }
   }
 }
 
