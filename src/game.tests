@@ -202,8 +202,7 @@ data Row { via: Int?, km: Int, arrive: Int? }
 
 fn Game.row(self, letter: Str) -> Row {
   page = @page(:clouds).replace(",", "")
-  line = page.lines().first_where(line => line.starts_with("{letter} ")) else panic("it's listed")
-  words = line.words().list()
+  words = row_of(page, letter)
   (via, at) = if words[1] == "via" { (words[2].to_int(), 3) } else { (none, 1) }
   Row {
     via,
@@ -440,4 +439,23 @@ test "the games with higher rivals compare every kind of news about them" {
   for news in [" is circling under ", " flies on past ", " after only "] {
     expect replies.any(reply => reply.contains(news))
   }
+}
+
+test "on giving up, the debrief has the estimates that the panel last showed for the clouds ahead" {
+  var game = game_after(5, each(List<Str>(), ["go b", "go e", "climb"]))
+  (panel, rows) = (game.reply("look"), game.reply("quit"))
+  own = game.race.player
+  ahead = game.race.player_view().chart.clouds
+    .filter(cloud => own.leg.route(own.cell, cloud.cell).is_just_ahead())
+  expect ahead.size >= 5
+  for cloud in ahead {
+    shown =
+      row_of(panel, cloud.letter).first_where(word => word.ends_with("?")) else panic("it's unfelt")
+    expect "{row_of(rows, cloud.letter)[2]}?" == shown
+  }
+}
+
+fn row_of(page: Str, letter: Str) -> List<Str> {
+  line = page.lines().first_where(line => line.starts_with("{letter} ")) else panic("it's listed")
+  line.words().list()
 }

@@ -106,15 +106,14 @@ pub spec fn Race.looks_like(self, other: Race) -> Bool {
 pub fn Race.fly(edit self, move: Move) {
   require @player.status is :flying
 
-  @player_diary.note_beliefs(View {
-    pilot: :player,
-    glider: @player,
-    chart: @day.chart,
-    lookout: @field.lookout,
-  })
-
+  @note_beliefs()
   @player.fly(move, @day.sky)
   @field.watch_player(@day, move.seconds(), lookout.sight(@player))
+}
+
+fn Race.note_beliefs(edit self) {
+  view = View { pilot: :player, glider: @player, chart: @day.chart, lookout: @field.lookout }
+  @player_diary.note_beliefs(view)
 }
 
 pub fn Race.note_guess(edit self, cloud: Cell, climb: Int) {
@@ -124,6 +123,8 @@ pub fn Race.note_guess(edit self, cloud: Cell, climb: Int) {
 
 // Flies the rivals to the end of their races, once the player's is over.
 pub fn Race.fly_out(edit self) {
+  // A player who gives up has seen one more panel since their last move began.
+  if @player.status is :flying { @note_beliefs() }
   while @field.rivals.any(rival => rival.glider.status is :flying) { @field.tick(@day) }
 }
 
