@@ -25,3 +25,8 @@ expect [metres(123_499), metres(99)] == ["1,234 m", "0 m"]
 expect [rate(246), rate(-4), rate(-60)] == ["2.5", "0.0", "-0.6"]
 expect [signed_rate(80), signed_rate(-100)] == ["+0.8", "-1.0"]
 expect [clock(5), clock(4210)] == ["0:05", "70:10"]
+
+test "a rate is shown to the nearest tenth" (per_second: i16) {
+  shown = rate(per_second).to_float() else panic("it's a number")
+  expect ((shown * 100.0).round() - F64(per_second)).abs() <= 5.0
+}

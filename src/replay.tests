@@ -1,0 +1,164 @@
+// Checks whole races against a plain model, which has no diaries and none of the race's clock. It
+// flies everybody's logged moves again in order of time, and asks each pilot what they think.
+import ./debrief
+import ./glider { Glider, Move }
+import ./helpers { Stage }
+import ./hex { Cell }
+import ./lookout { Lookout }
+import ./pilots { Pilot }
+import ./race { Race }
+import ./sky { Day }
+import ./tactics { Plan }
+import ./units
+
+// Before their move number `at`, the player guesses a cloud's climb or circles for show.
+data Whim { at: u8, act: Act }
+type Act = guess(cloud: CloudNumber, climb: Climb) | fake
+type CloudNumber = Int where 0 <= it < 26
+type Climb = Int where -100 <= it <= 500
+
+data Played { race: Race, guesses: Map<Cell, Int> }
+
+// The player flies as a computer pilot would, apart from their whims.
+fn play(seed: Int, whims: [Whim], gives_up_at: u8?) -> Played {
+  var race = Race.new(Day.new(seed)), guesses = Map<Cell, Int>(), plan: Plan = :glide_on
+  while race.player.status is :flying {
+    moves = race.player.log.size
+    if gives_up_at is some(last) and last == moves { break }
+
+    var decision = tactics.decide(race.player_view(), plan)
+    for whim in whims.filter(whim => whim.at == moves) {
+      match whim.act {
+        :fake => decision.move = :circle
+        :guess(number, climb) => {
+          cell = race.player_view().chart.clouds[number].cell
+          if race.player.felt.has(cell) { continue }
+          race.note_guess(cell, climb)
+          guesses[cell] = climb
+        }
+      }
+    }
+
+    plan = decision.plan
+    race.fly(decision.move)
+  }
+
+  race.fly_out()
+  Played { race, guesses }
+}
+
+// Returns the gliders in the order of `Pilot.all`.
+fn gliders_of(race: Race) -> List<Glider> {
+  [copy race.player] + race.secrets().rivals.map(rival => copy rival.glider)
+}
+
+type Happening = ends(Move) | begins(Move) | gives_up
+data Event { second: Int, pilot: Pilot, what: Happening }
+
+// In any one second, the moves that end are seen before the next ones are chosen.
+fn timeline(race: Race) -> List<Event> {
+  var events = List<Event>()
+  for seat, flown in gliders_of(race) {
+    pilot = Pilot.all[seat]
+    var second = pilot.start
+    for entry in flown.log {
+      events.push(Event { second, pilot, what: :begins(entry.move) })
+      second += entry.move.seconds()
+      events.push(Event { second, pilot, what: :ends(entry.move) })
+    }
+
+    if flown.status is :flying { events.push(Event { second, pilot, what: :gives_up }) }
+  }
+
+  events.sorted_by(event => (event.second, event.what is not :ends(_)))
+}
+
+// Shows `observe` each moment at which a pilot looks around, with the stage as it is then.
+fn replay(race: Race, observe: fn(Stage, Event)) {
+  var stage = Stage {
+    day: race.secrets().day,
+    gliders: Pilot.all.map(_ => Glider.new()),
+    lookout: Lookout.new(),
+  }
+
+  for event in timeline(race) {
+    if event.what is :ends(move) { stage.fly(event.pilot, move) } else { observe(stage, event) }
+  }
+
+  expect stage.gliders == gliders_of(race)
+}
+
+test "every rival's every move follows from their own glider and the moves that had ended" (
+  seed: Int,
+  whims: List<Whim>,
+  gives_up_at: u8?,
+) {
+  var plans = Pilot.all.map(_ => Plan.glide_on)
+  replay(play(seed, whims, gives_up_at).race, (stage, event) => {
+    if event.pilot is :player { return }
+    decision = tactics.decide(stage.view(event.pilot), plans[Int(event.pilot)])
+    plans[Int(event.pilot)] = decision.plan
+    expect event.what == :begins(decision.move)
+  })
+}
+
+// Returns the last thing that each pilot thought of each unfelt cloud that was ahead or next door.
+fn beliefs_in(played: Played) -> Map<(Pilot, Cell), Int> {
+  var beliefs = Map<(Pilot, Cell), Int>()
+  replay(played.race, (stage, event) => {
+    view = stage.view(event.pilot)
+    own = view.glider
+    for cloud in view.chart.clouds {
+      is_in_mind =
+        own.leg.route(own.cell, cloud.cell).is_just_ahead() or own.cell.distance(cloud.cell) == 1
+      if is_in_mind and own.log.all(entry => entry.cell != cloud.cell) {
+        beliefs[(event.pilot, cloud.cell)] = view.belief(cloud.cell).climb
+      }
+    }
+  })
+
+  for cell, climb in played.guesses { beliefs[(Pilot.player, cell)] = climb }
+  beliefs
+}
+
+// Returns the lines that follow a heading, with single spaces between their words.
+fn lines_after(heading: Str, report: Str) -> List<Text> {
+  rest = report.cut_text("{heading}\n").1 else panic("the heading is there")
+  rest.lines().map(line => line.words().list().join(" "))
+}
+
+test "the debrief has what each pilot believed before finding out, and how far off that was" (
+  seed: Int,
+  whims: List<Whim>,
+  gives_up_at: u8?,
+) {
+  played = play(seed, whims, gives_up_at)
+  day = played.race.secrets().day
+  beliefs = beliefs_in(played)
+  gliders = gliders_of(played.race)
+
+  var expected: List<Text> = ["cloud truth You Ines Vera Bruno Otto"]
+  var errors = Pilot.all.map(_ => List<Int>())
+  for cloud in day.chart.clouds {
+    truth = (day.sky.thermals.get(cloud.cell) else panic("it has a thermal")) - 100
+    var row = "{cloud.letter} {units.signed_rate(truth)}"
+    for seat, pilot in Pilot.all {
+      moves = gliders[seat].log.filter(entry => entry.cell == cloud.cell)
+      believed = beliefs.get((pilot, cloud.cell)) else {
+        expect moves.is_empty()
+        row.add(" -")
+        continue
+      }
+
+      errors[seat].push((believed - truth).abs())
+      circles = moves.count(entry => entry.move is :circle)
+      row.add(" {units.rate(believed)}")
+      if circles > 0 { row.add(" x{circles}") } else if moves.size > 0 { row.add(" *") }
+    }
+
+    expected.push(row)
+  }
+
+  expected.push("off by {errors.map(own => units.rate(own.sum() / own.size)).join(" ")}")
+  expect lines_after("never gave it a thought", debrief.report(played.race))[..28] == expected
+}
