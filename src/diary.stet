@@ -17,10 +17,35 @@ pub type Diary {
 
 pub fn Diary.new() -> Diary { Diary {} }
 
+// Returns true if the climb on record is the pilot's own guess, or else their belief in this view.
+pub spec fn Diary.has_noted(self, view: View, cloud: Cell) -> Bool {
+  @beliefs.get(cloud) is some(noted)
+    and noted.climb == (@guesses.get(cloud) else view.belief(cloud).climb)
+}
+
+// Returns true if a move from this view into `cell` has left the record as it should be. A cloud
+// that it finds out about has the belief from before, and those that were already felt are as they
+// were.
+pub spec fn Diary.has_no_hindsight(self, before: Diary, view: View, cell: Cell) -> Bool {
+  is_found_out = cell != view.glider.cell
+    and not view.glider.felt.has(cell)
+    and any cloud in view.chart.clouds { cloud.cell == cell }
+  (if is_found_out { @has_noted(view, cell) })
+    and every felt, _ in view.glider.felt { @beliefs.get(felt) == before.beliefs.get(felt) }
+}
+
 // Call this before each move.
 pub fn Diary.note_beliefs(edit self, view: View) {
   // There's no hindsight: feeling a thermal doesn't change what the pilot had believed of it.
   claim every cell, _ in view.glider.felt { @beliefs.get(cell) == (old @beliefs).get(cell) }
+  claim identical(@guesses, old @guesses)
+
+  // Whichever cloud the move may enter, the belief from just before it is on record.
+  claim every cloud in view.chart.clouds {
+    if view.glider.cell.steps_to(cloud.cell) == 1 and not view.glider.felt.has(cloud.cell) {
+      @has_noted(view, cloud.cell)
+    }
+  }
 
   own = view.glider
   for cloud in view.chart.clouds {
@@ -33,6 +58,12 @@ pub fn Diary.note_beliefs(edit self, view: View) {
 
 pub fn Diary.note_guess(edit self, view: View, cloud: Cell, climb: Int) {
   require not view.glider.felt.has(cloud)
+  proved require not view.glider.felt.has(cloud)
+
+  claim @beliefs.get(cloud)?.climb == climb
+  claim every other: Cell {
+    other == cloud or @beliefs.get(other) == (old @beliefs).get(other)
+  }
 
   @guesses[cloud] = climb
   @beliefs[cloud] = @belief_in(view, cloud)

@@ -23,6 +23,12 @@ pub fn Rival.due(self) -> Int { @pilot.start + @glider.clock }
 
 // Chooses and flies the rival's next move, if it's time for one.
 fn Rival.tick(edit self, now: Int, day: Day, seen: Lookout) {
+  claim @diary.has_no_hindsight(
+    old @diary,
+    View { pilot: @pilot, glider: old @glider, chart: day.chart, lookout: seen },
+    @glider.cell,
+  )
+
   if @due() != now or @glider.status is not :flying { return }
   view = View { pilot: @pilot, glider: @glider, chart: day.chart, lookout: seen }
   decision = tactics.decide(view, @plan)
@@ -106,6 +112,8 @@ pub spec fn Race.looks_like(self, other: Race) -> Bool {
 pub fn Race.fly(edit self, move: Move) {
   require @player.status is :flying
 
+  claim @player_diary.has_no_hindsight(old @player_diary, (old self).player_view(), @player.cell)
+
   @note_beliefs()
   @player.fly(move, @day.sky)
   @field.watch_player(@day, move.seconds(), lookout.sight(@player))
@@ -117,6 +125,8 @@ fn Race.note_beliefs(edit self) {
 }
 
 pub fn Race.note_guess(edit self, cloud: Cell, climb: Int) {
+  proved require not @player.felt.has(cloud)
+
   view = View { pilot: :player, glider: @player, chart: @day.chart, lookout: @field.lookout }
   @player_diary.note_guess(view, cloud, climb)
 }
