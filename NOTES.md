@@ -1,7 +1,10 @@
 # Notes
 
 ## Open questions about the spec
-None.
+1. Is rule 5 about still air, or any air? In sinking air, a kilometre costs 72 m at both slow and cruise,
+   because cruise is out of it sooner. That's the only case in which faster doesn't cost more, and it never
+   costs less. It's left so, since the mend is to change a published sink rate or the 1 m/s of sinking
+   air, and either would change every race.
 
 ## Rules that must always hold
 1. My height changes only by the published sink rates and the air that I really flew through. The same
@@ -9,7 +12,7 @@ None.
 2. If my final glide is reported as reachable, I get home in still air.
 3. Opponents see where I am and whether I'm circling, and never my instruments.
 4. Nobody knows a thermal's strength until they've been inside it.
-5. Flying faster always costs more height for each kilometre.
+5. Flying faster always costs more height for each kilometre. (But see the open question.)
 6. Nobody finishes without flying the whole course, turnpoints in order.
 7. The debrief shows the real sky beside what each pilot believed before finding out.
 8. `go`, carried on to its end, flies exactly the kilometres listed when I gave the order, unless I land

@@ -107,6 +107,15 @@ pub fn fly(edit race: Race, task: Task, speed: Speed) -> Outcome {
     before = copy race.player
     seen_before = copy race.player_view().lookout
     race.fly(next_move(race.player, current, speed))
+
+    // One move keeps what the loop began with, whether or not the order ends here.
+    prove if task is :visit(..) { has_glided(start, race.player, speed) }
+    prove if task is :visit(cloud, way)
+        and can_follow(start, cloud, way)
+        and race.player.status is :flying {
+      has_followed(start, race.player, cloud, way)
+    }
+
     prove if task is :course { race.player.steps_to_go() == before.steps_to_go() - 1 }
     prove if task is :course { is_on_course(start, race.player, speed) }
     proof margin_settles_glide(start, race.player, speed)

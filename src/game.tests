@@ -15,6 +15,18 @@ test "the rules publish the sink rates" {
   ]
 }
 
+test "the rules publish how the air behaves, in the figures that are proved of it" {
+  var game = Game.new(1)
+  figure = each(
+    "You start at 1,000 m",
+    "A circle takes 20 s",
+    "gets 1/5 of it",
+    "cloudbase of 1,200 m",
+    "sinks at 1.0 m/s",
+  )
+  expect game.reply("rules").contains(figure)
+}
+
 test "a page or a refused order changes nothing" {
   var game = Game.new(1)
   before = copy game

@@ -20,7 +20,7 @@ pub fn Speed.loss(self) -> Int { @sink * @seconds }
 
 claim every speed: Speed { speed.km_per_hour * speed.seconds == 3600 }
 
-// Flying faster always burns more height.
+// In still air, flying faster always burns more height. `faster_ends_lower` is about any air.
 claim every a: Speed {
   every b: Speed {
     if a.km_per_hour > b.km_per_hour { a.loss() > b.loss() }
@@ -44,6 +44,16 @@ pub fn Move.sink(self) -> Int {
   }
 }
 
+// The other claims call these two methods, so this pins them to the figures on the `rules` page.
+claim every move: Move {
+  (move.sink(), move.seconds()) == match move {
+    :glide(_, :slow) => (80, 40)
+    :glide(_, :cruise) => (140, 30)
+    :glide(_, :fast) => (250, 24)
+    :circle => (100, 20)
+  }
+}
+
 // Returns the height gained each second by circling in a thermal.
 pub fn climb_in(lift: Lift) -> Int { lift - circle_sink }
 
@@ -52,6 +62,24 @@ pub fn climb_in(lift: Lift) -> Int { lift - circle_sink }
 pub data Entry { move: Move, height: Int, cell: Cell, air: Int }
 
 pub spec fn Entry.gain(self) -> Int { (@air - @move.sink()) * @move.seconds() }
+
+// Returns true if the move took up at this cell and height.
+spec fn Entry.starts_at(self, cell: Cell, height: Int) -> Bool {
+  @height == height and cell.steps_to(@cell) == if @move is :circle { 0 } else { 1 }
+}
+
+// Returns true if the moves join up, from the launch to this cell and height.
+spec fn is_track(log: [Entry], cell: Cell, height: Int) -> Bool {
+  opaque
+
+  last = log.last() else return cell == course.home and height == launch_height
+  log[0].starts_at(course.home, launch_height)
+    and (every i in 1..log.size {
+      log[i].starts_at(log[i - 1].cell, log[i - 1].height + log[i - 1].gain())
+    })
+    and last.cell == cell
+    and last.height + last.gain() == height
+}
 
 pub type Status = flying | landed | finished
 
@@ -67,10 +95,15 @@ pub type Glider {
   // The log accounts for every centimetre of height.
   claim @height == launch_height + @log.sum(entry => entry.gain())
   claim (@status is :landed) == (@height <= 0)
+  // The log is one unbroken track from the launch to here, so its air was really flown through.
+  claim is_track(@log, @cell, @height)
   // A thermal is only felt from inside it.
   claim every cell, _ in @felt { @log.any(entry => entry.cell == cell) }
   // There are no short cuts.
   claim @log.count(entry => entry.move is not :circle) + @steps_to_go() >= course.length
+  claim every leg: Leg {
+    if Int(leg) < Int(@leg) { @log.any(entry => entry.cell == leg.end) }
+  }
   claim if @status is :finished { @leg is :finish and @cell == course.home }
   claim if @status is :flying { @cell != @leg.end }
 
@@ -152,4 +185,24 @@ pub fn Glider.fly(edit self, move: Move, sky: Sky) {
       none => @status = :finished
     }
   }
+}
+
+// This states the rule about speed for any air, by flying the same kilometre twice. It has one
+// exception, which NOTES.md asks about: slow and cruise cost the same in sinking air.
+pub fn faster_ends_lower(
+  start: Glider,
+  heading: Heading,
+  slower: Speed,
+  faster: Speed,
+  sky: Sky,
+) -> Bool {
+  require start.status is :flying, slower.km_per_hour < faster.km_per_hour
+
+  claim result
+
+  var a = copy start, b = copy start
+  a.fly(:glide(heading, slower), sky)
+  b.fly(:glide(heading, faster), sky)
+  is_sinking = sky.air(a.cell, start.height, false) < 0
+  if is_sinking and faster is :cruise { b.height == a.height } else { b.height < a.height }
 }

@@ -24,6 +24,13 @@ test "circling in still air ends on the ground" {
   expect glider.status == :landed and glider.log.size == 50
 }
 
+test "in sinking air, slow and cruise cost the same, and fast costs more" {
+  (speed, loss) = each((Speed.slow, 7200), (Speed.cruise, 7200), (Speed.fast, 8400))
+  var glider = Glider.new()
+  glider.fly(:glide(:east, speed), Sky { sinks: Set.of([next_door]) })
+  expect glider.height == 100_000 - loss
+}
+
 test "a turnpoint doesn't count out of order" {
   lake = Leg.lake.end
   weather = Sky { thermals: Map.of(course.line(), cell => (cell, 400)) }
