@@ -15,14 +15,14 @@ const low_height = 25_000
 // `rest` is what's left of a task that was interrupted.
 pub data Outcome { news: List<Text>, rest: Task? }
 
-spec fn km_left(own: Glider, cloud: Cell, way: Way) -> Int {
+pub spec fn km_left(own: Glider, cloud: Cell, way: Way) -> Int {
   if way != :via(own.leg) { return own.cell.steps_to(cloud) }
   own.cell.steps_to(own.leg.end) + own.leg.end.steps_to(cloud)
 }
 
 // Returns true unless the way names a turnpoint that's neither rounded nor next, or one that the
 // cloud may come before.
-spec fn can_follow(own: Glider, cloud: Cell, way: Way) -> Bool {
+pub spec fn can_follow(own: Glider, cloud: Cell, way: Way) -> Bool {
   :via(leg) = way else return true
   if leg != own.leg { return Int(leg) < Int(own.leg) }
   leg is not :finish
@@ -36,7 +36,7 @@ spec fn has_followed(start: Glider, own: Glider, cloud: Cell, way: Way) -> Bool 
 }
 
 // Returns true if the moves since `start` cost just this speed's sink, or else met moving air.
-spec fn has_glided(start: Glider, own: Glider, speed: Speed) -> Bool {
+pub spec fn has_glided(start: Glider, own: Glider, speed: Speed) -> Bool {
   own.log.size >= start.log.size
     and if (every i in start.log.size..own.log.size { own.log[i].air == 0 }) {
       own.height == start.height - (own.log.size - start.log.size) * speed.loss()

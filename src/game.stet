@@ -2,8 +2,9 @@
 import ./cockpit
 import ./debrief
 import ./final_glide { bears_out }
-import ./flight
-import ./glider { Speed }
+import ./flight { can_follow, has_glided, km_left }
+import ./glider { Glider, Speed }
+import ./hex { Cell }
 import ./maps
 import ./orders { Order, Page, Refusal, Task }
 import ./pages
@@ -39,6 +40,19 @@ pub fn Game.reply(edit self, line: Str) -> Text {
   if @is_over { text } else { "{text}\n{@prompt()}" }
 }
 
+// Returns true if the moves since `start`, and any that an empty line has yet to fly, make up a
+// glide of exactly `km` to this cloud.
+spec fn Game.is_flying_km(self, start: Glider, cloud: Cell, km: Int) -> Bool {
+  own = @race.player
+  flown = own.log.size - start.log.size
+  own.status is not :flying or match @interrupted {
+    none => own.cell == cloud and flown == km
+    some(:visit(target, way)) =>
+      target == cloud and can_follow(own, cloud, way) and flown + km_left(own, cloud, way) == km
+    some(_) => false
+  }
+}
+
 fn Game.obey(edit self, order: Order) -> Text {
   // `home` flies the final glide at the speed that's named or set, and so does carrying on with it.
   spec start = old @race.player
@@ -48,6 +62,28 @@ fn Game.obey(edit self, order: Order) -> Text {
 
   claim if order is :carry_on and old @interrupted == :course {
     succeeds and bears_out(start, @race.player, old @speed)
+  }
+
+  // `go` sets off on the listed kilometres, and an empty line flies what's left of them.
+  claim if order is :go(cloud, speed) and cloud != start.cell {
+    succeeds
+      and @is_flying_km(start, cloud, start.leg.route(start.cell, cloud).km)
+      and has_glided(start, @race.player, speed else old @speed)
+  }
+
+  claim if order is :carry_on
+      and old @interrupted is some(:visit(cloud, way))
+      and can_follow(start, cloud, way)
+      and cloud != start.cell {
+    succeeds
+      and @is_flying_km(start, cloud, km_left(start, cloud, way))
+      and has_glided(start, @race.player, old @speed)
+  }
+
+  // Nothing else moves the glider, or loses the order that was interrupted.
+  claim if fails { identical(self, old self) }
+  claim if order is :show(_) | :guess(..) | :set_speed(_) {
+    @race.looks_like(old @race) and @interrupted == old @interrupted
   }
 
   match order {
