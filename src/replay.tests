@@ -162,3 +162,75 @@ test "the debrief has what each pilot believed before finding out, and how far o
   expected.push("off by {errors.map(own => units.rate(own.sum() / own.size)).join(" ")}")
   expect lines_after("never gave it a thought", debrief.report(played.race))[..28] == expected
 }
+
+test "the debrief's map has the real air in every cell" (seed: Int) {
+  race = play(seed, [], 0).race
+  day = race.secrets().day
+  lines = debrief.report(race).lines()
+
+  // The map begins at its first row that has anything on it, so home shows where it lies.
+  home_row = lines.find_where(line => line.contains("#")) else panic("home is on the map")
+  home_column = lines[home_row].find('#') else panic("home is in its row")
+  rows = lines[1..lines.find_where(line => line.starts_with("^ strong")) else panic("it has a key")]
+  expect day.sky.sinks.all(cell => helpers.country.has(cell))
+  for cell in helpers.country {
+    drawn = rows.get(home_row - 1 + cell.r)?.get(home_column + 2 * cell.q + cell.r + 1) else ' '
+    expect drawn == match day.sky.thermals.get(cell) {
+      some(400..) => '^'
+      some(200..400) => '+'
+      some(_) => ' '
+      none => if day.sky.sinks.has(cell) { '~' } else { ' ' }
+    }
+  }
+}
+
+fn beats(a: Glider, b: Glider) -> Bool {
+  match (a.status, b.status) {
+    (:finished, :finished) => a.clock < b.clock
+    (:finished, _) => true
+    (_, :finished) => false
+    else => a.to_go() < b.to_go()
+  }
+}
+
+test "the results have everybody's place and result, best first" (
+  seed: Int,
+  whims: List<Whim>,
+  gives_up_at: u8?,
+) {
+  race = play(seed, whims, gives_up_at).race
+  gliders = gliders_of(race)
+  rows = lines_after("RESULTS", debrief.report(race))[1..]
+  expect rows.size == 5 and rows.map(row => row[0]).is_sorted()
+  for seat, flown in gliders {
+    place = 1 + gliders.count(other => beats(other, flown))
+    outcome = match flown.status {
+      :finished => units.clock(flown.log.sum(entry => entry.move.seconds()))
+      :landed => "landed {flown.to_go()} km out"
+      :flying => "gave up {flown.to_go()} km out"
+    }
+
+    expect rows.any(row => row.starts_with("{place} {Pilot.all[seat].title} {outcome} "))
+  }
+}
+
+test "whoever is said to have come after somebody expected what they really believed" (
+  seed: Int,
+  whims: List<Whim>,
+) {
+  played = play(seed, whims, none)
+  beliefs = beliefs_in(played)
+  clouds = played.race.secrets().day.chart.clouds
+  var cloud: Cell? = none
+  for line in lines_after("TACTICS", debrief.report(played.race)) {
+    match line.words().list() {
+      ["Under", letter, ..] => cloud = clouds.first_where(each => "{each.letter}," == letter)?.cell
+      [name, "came", "after", _, "expecting", climb] => {
+        pilot = Pilot.all.first_where(pilot => pilot.title == name) else panic("it's a pilot")
+        believed = beliefs.get((pilot, cloud else panic("a story names its cloud")))
+        expect believed.map(rate => "{units.rate(rate)}.") == climb
+      }
+      else => {}
+    }
+  }
+}
