@@ -234,3 +234,20 @@ test "whoever is said to have come after somebody expected what they really beli
     }
   }
 }
+
+fn expect_no_second_stop(race: Race) {
+  for rival in race.secrets().rivals {
+    runs = rival.glider.log.chunks_by(entry => entry.move is :circle)
+    stops = runs.filter_map(run => if run[0].move is :circle { run[0].cell } else { none })
+    expect Set.of(stops).size == stops.size
+  }
+}
+
+test "no rival stops in a thermal twice" (seed: Int, whims: List<Whim>) {
+  expect_no_second_stop(play(seed, whims, none).race)
+}
+
+// These were the only days below 100,000 on which a search found it.
+test "a rival who comes back through a thermal doesn't stop again to fake" {
+  expect_no_second_stop(play(each(16_443, 18_377, 46_549, 83_921, 90_237), [], 0).race)
+}

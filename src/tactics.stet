@@ -50,6 +50,8 @@ const stretching_height = 40_000
 pub fn decide(view: View, previous: Plan) -> Decision {
   require view.glider.status is :flying
 
+  claim if result.plan.cloud() is some(cloud) { not view.glider.felt.has(cloud) }
+
   own = view.glider
   if final_glide_speed(view) is some(speed) {
     return Decision { plan: :glide_on, move: final_glide.next_move(own, speed) }
@@ -108,6 +110,12 @@ fn has_come_back(own: Glider) -> Bool {
   own.log.count(entry => entry.cell == own.cell and entry.move is not :circle) > 1
 }
 
+// Returns true if the pilot circled here, and has been away since.
+fn has_stopped_before(own: Glider) -> Bool {
+  arrival = own.log.find_last_where(entry => entry.move is not :circle) else return false
+  own.log[..arrival].any(entry => entry.cell == own.cell and entry.move is :circle)
+}
+
 // Returns the best cloud to scout and the best one to follow somebody to, where there are any.
 fn best_clouds(view: View, previous: Plan) -> List<Choice> {
   choices = view.chart.clouds.filter_map(cloud => weigh_cloud(view, cloud.cell, previous))
@@ -160,7 +168,7 @@ fn weigh_fake(view: View) -> Choice? {
   own = view.glider
   climb = try own.climb_here()
   circles = belief.convincing_circles - own.circles_in(own.cell)
-  if climb >= belief.poor_climb or circles <= 0 { return none }
+  if climb >= belief.poor_climb or circles <= 0 or has_stopped_before(own) { return none }
 
   gain = circles * glider.circle_seconds * climb
   if own.height + gain < view.pilot.reserve + faking_margin { return none }
