@@ -471,3 +471,71 @@ fn row_of(page: Str, letter: Str) -> List<Str> {
   line = page.lines().first_where(line => line.starts_with("{letter} ")) else panic("it's listed")
   line.words().list()
 }
+
+test "news of the final glide names the speed that's flown, and agrees with the panel" {
+  (speed, to_go) = each((Speed.slow, 36), (Speed.cruise, 27), (Speed.fast, 19))
+  var game = Game { ..game_at(1, 80 - to_go), speed }
+  expect game.reported_spare(speed) is none
+  expect game.reply("climb").starts_with("* Home is now reachable at {speed.name}, in still air.\n")
+  expect game.reported_spare(speed) is not none
+
+  // Flying back along the course uses up what was spare.
+  behind = course.line()[80 - to_go - 5]
+  expect game.fly(:visit(behind, :direct), speed)
+    .contains("* Home is no longer reachable at {speed.name}, in still air.\n")
+  expect game.reported_spare(speed) is none
+}
+
+// Reads a figure such as "-1.40" or "1,000" in hundredths.
+fn hundredths(figure: Str) -> Int {
+  number = figure.replace(",", "").to_float() else panic("it's a number")
+  (number * 100.0).round().to_int() else panic("it's finite")
+}
+
+// The figures here are those on the rules page.
+fn expect_true_log(game: Game) {
+  own = game.race.player
+  var height = own.height
+  for line in reverse game.page(:log).lines()[1..] {
+    words = line.words().list()
+    [name, from, _, seconds, air, sink, change, _] = words.last_items(8) else panic("it's a row")
+    expect (seconds, sink) == match name {
+      "slow" => ("40", "-0.80")
+      "cruise" => ("30", "-1.40")
+      "fast" => ("24", "-2.50")
+      else => ("20", "-1.00")
+    }
+
+    expect hundredths(change) * 100 == (hundredths(air) + hundredths(sink)) * hundredths(seconds)
+    height -= hundredths(change)
+    expect hundredths(from) == height / 100 * 100
+  }
+}
+
+fn expect_true_climbs(game: Game) {
+  view = game.race.player_view()
+  page = game.page(:clouds)
+  for cloud in view.chart.clouds {
+    lift = game.race.secrets().day.sky.thermals.get(cloud.cell) else panic("it has a thermal")
+    has_been_inside = view.glider.log.any(entry => entry.cell == cloud.cell)
+    expect row_of(page, cloud.letter).has(
+      if has_been_inside {
+        units.signed_rate(lift - 100)
+      } else {
+        "{units.rate(view.belief(cloud.cell).climb)}?"
+      }
+    )
+  }
+}
+
+test "all through a game, the panel, the log and the list show the true heights and climbs" (
+  seed: Int,
+) {
+  var game = Game.new(seed)
+  while not game.is_over {
+    expect game.page(:look).contains(" | {(game.race.player.height / 100).with_commas()} m | ")
+    expect_true_log(game)
+    expect_true_climbs(game)
+    _ = game.reply(game.sensible_line())
+  }
+}
