@@ -92,7 +92,9 @@ pub fn fly(edit race: Race, task: Task, speed: Speed) -> Outcome {
     succeeds and final_glide.bears_out(start, race.player, speed)
   }
 
-  claim if fails { identical(race, old race) }
+  // Only the player's own glider decides a refusal, which changes nothing.
+  claim fails == (refusal(start, task) is not none)
+  claim if fails Refusal { reason } { reason == refusal(start, task) and identical(race, old race) }
 
   if refusal(race.player, task) is some(reason) { fail Refusal { reason } }
   var current = task

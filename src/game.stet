@@ -169,3 +169,17 @@ pub proof fn screens_ignore_what_is_hidden(a: Game, b: Game, page: Page) {
   claim a.page(page) == b.page(page)
   claim a.prompt() == b.prompt()
 }
+
+fn Game.refusal_of(edit self, order: Order) -> Text? {
+  _ = @obey(order) catch Refusal(refusal) { return refusal.reason }
+  none
+}
+
+// This states for the prover that whether an order is refused, and why, gives nothing away either.
+pub fn refusals_ignore_what_is_hidden(take a: Game, take b: Game, order: Order) -> Bool {
+  proved require a.race.looks_like(b.race), a.speed == b.speed, a.interrupted == b.interrupted
+
+  claim result
+
+  a.refusal_of(order) == b.refusal_of(order)
+}
