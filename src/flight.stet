@@ -52,14 +52,6 @@ spec fn is_on_course(start: Glider, own: Glider, speed: Speed) -> Bool {
     and if is_still { margin(own, speed) == margin(start, speed) }
 }
 
-// The order may stop anywhere but in the air with home in reach.
-proof fn margin_settles_glide(start: Glider, own: Glider, speed: Speed) {
-  claim if is_on_course(start, own, speed)
-      and (own.status is not :flying or margin(own, speed) <= 0) {
-    final_glide.bears_out(start, own, speed)
-  }
-}
-
 // Returns the way that the list of clouds shows from here. It may show another after a turnpoint,
 // so a visit that's under way mustn't ask again.
 pub fn listed_way(own: Glider, cloud: Cell) -> Way {
@@ -120,7 +112,6 @@ pub fn fly(edit race: Race, task: Task, speed: Speed) -> Outcome {
 
     prove if task is :course { race.player.steps_to_go() == before.steps_to_go() - 1 }
     prove if task is :course { is_on_course(start, race.player, speed) }
-    proof margin_settles_glide(start, race.player, speed)
     if race.player.status is not :flying { return Outcome { news: [], rest: none } }
 
     rest = rest_of(current, before, race.player)

@@ -196,10 +196,6 @@ pub fn rival_ignores_what_is_hidden(
   spec rival = a.rivals[seat]
   a.tick(day_a)
   b.tick(day_b)
-  prove rival.ticked(before.now, day_a, before.lookout) returns _
-  prove rival.ticked(before.now, day_b, before.lookout) returns _
-  prove identical(a.rivals[seat], rival.ticked(before.now, day_a, before.lookout))
-  prove identical(b.rivals[seat], rival.ticked(before.now, day_b, before.lookout))
   proof turn_ignores_sky(rival, before.now, day_a, day_b, before.lookout)
   proof_only(keeps_in_step(a.rivals[seat], b.rivals[seat], day_a.sky, day_b.sky))
 }
