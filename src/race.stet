@@ -23,6 +23,14 @@ pub fn Rival.due(self) -> Int { @pilot.start + @glider.clock }
 
 // Chooses and flies the rival's next move, if it's time for one.
 fn Rival.tick(edit self, now: Int, day: Day, seen: Lookout) {
+  spec has_turn =
+    (old @glider).status is :flying and (old @pilot).start + (old @glider).clock == now
+  claim if has_turn {
+    @glider.log.size == (old @glider).log.size + 1
+  } else {
+    identical(self, old self)
+  }
+
   claim @diary.has_no_hindsight(
     old @diary,
     View { pilot: @pilot, glider: old @glider, chart: day.chart, lookout: seen },
@@ -112,6 +120,7 @@ pub spec fn Race.looks_like(self, other: Race) -> Bool {
 pub fn Race.fly(edit self, move: Move) {
   require @player.status is :flying
 
+  claim @player.log.size == (old @player).log.size + 1 and @player.log.last()?.move == move
   claim @player_diary.has_no_hindsight(old @player_diary, (old self).player_view(), @player.cell)
 
   @note_beliefs()
