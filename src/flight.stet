@@ -43,6 +43,15 @@ pub spec fn has_glided(start: Glider, own: Glider, speed: Speed) -> Bool {
     }
 }
 
+// A kilometre costs this speed's sink, less what its air gives.
+proof fn keeps_gliding(start: Glider, before: Glider, own: Glider, speed: Speed) {
+  require has_glided(start, before, speed)
+  require own.log.size == before.log.size + 1, own.log[..before.log.size] == before.log
+  require own.height == before.height - speed.loss() + own.log[before.log.size].air * speed.seconds
+
+  claim has_glided(start, own, speed)
+}
+
 // Returns true if only the air has changed the final glide's margin since `start`.
 spec fn is_on_course(start: Glider, own: Glider, speed: Speed) -> Bool {
   is_still = every i in start.log.size..own.log.size { own.log[i].air == 0 }
@@ -50,6 +59,15 @@ spec fn is_on_course(start: Glider, own: Glider, speed: Speed) -> Bool {
   own.log.size >= start.log.size
     and (if has_no_sink { margin(own, speed) >= margin(start, speed) })
     and if is_still { margin(own, speed) == margin(start, speed) }
+}
+
+// A kilometre along the course changes the margin by just what its air gives or takes.
+proof fn stays_on_course(start: Glider, before: Glider, own: Glider, speed: Speed) {
+  require is_on_course(start, before, speed)
+  require own.log.size == before.log.size + 1, own.log[..before.log.size] == before.log
+  require margin(own, speed) == margin(before, speed) + own.log[before.log.size].air * speed.seconds
+
+  claim is_on_course(start, own, speed)
 }
 
 // Returns the way that the list of clouds shows from here. It may show another after a turnpoint,
@@ -103,7 +121,10 @@ pub fn fly(edit race: Race, task: Task, speed: Speed) -> Outcome {
     race.fly(next_move(race.player, current, speed))
 
     // One move keeps what the loop began with, whether or not the order ends here.
-    prove if task is :visit(..) { has_glided(start, race.player, speed) }
+    prove if task is :visit(..) { has_glided(start, race.player, speed) } by {
+      keeps_gliding(start, before, race.player, speed)
+    }
+
     prove if task is :visit(cloud, way)
         and can_follow(start, cloud, way)
         and race.player.status is :flying {
@@ -111,7 +132,10 @@ pub fn fly(edit race: Race, task: Task, speed: Speed) -> Outcome {
     }
 
     prove if task is :course { race.player.steps_to_go() == before.steps_to_go() - 1 }
-    prove if task is :course { is_on_course(start, race.player, speed) }
+    prove if task is :course { is_on_course(start, race.player, speed) } by {
+      stays_on_course(start, before, race.player, speed)
+    }
+
     if race.player.status is not :flying { return Outcome { news: [], rest: none } }
 
     rest = rest_of(current, before, race.player)
