@@ -539,3 +539,13 @@ test "all through a game, the panel, the log and the list show the true heights 
     _ = game.reply(game.sensible_line())
   }
 }
+
+test "a rival who lands under a cloud isn't said to have flown on" {
+  var game = game_after(3974, ["go a", "circle 3", "circle 3", "go c", "go c", "", "go e", "go b"])
+  reply = game.reply("go h")
+  view = game.race.player_view()
+  bruno = view.lookout.last_seen(:bruno)
+  expect bruno.status == :landed and view.chart.cloud_at(bruno.cell)?.letter == "h"
+  expect not reply.contains("Bruno flies on past h")
+  expect not row_of(game.page(:clouds), "h").has("Bruno")
+}
