@@ -65,6 +65,9 @@ pub fn Sign.circles(self) -> Int {
 
 // Returns none if the pilot hasn't been there, or has only just arrived.
 pub fn Lookout.sign(self, pilot: Pilot, cell: Cell) -> Sign? {
+  // Those who have flown on are just those who were there, never circled and are now elsewhere.
+  claim (result == :passed) == (@circles.get((pilot, cell)) == 0 and @last_seen(pilot).cell != cell)
+
   circles = try @circles.get((pilot, cell))
   seen = @last_seen(pilot)
   if seen.cell == cell and seen.status is :flying {
