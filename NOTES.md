@@ -35,6 +35,7 @@ The game's `rules` page gives the sink rates and how the air behaves.
   of the cell where it ends, and the others see it once it has ended.
 - Reaching 0 m is a landing, even on the finish line. A climb's last circle may end above cloudbase.
 - Flying through a cloud is enough to feel its strength.
+- A pilot who lands on reaching a cloud hasn't turned it down, so that says nothing about its climb.
 - `go` flies the way that the list shows when the order is given: around the one turnpoint named, if any,
   and then straight to the cloud. An empty line carries on along that way, even after a page, a guess, a
   refused order or a change of speed. Typing `go` again is a new order, and flies what the list shows then.

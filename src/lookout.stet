@@ -63,7 +63,7 @@ pub fn Sign.circles(self) -> Int {
   }
 }
 
-// Returns none if the pilot hasn't been there, or has only just arrived.
+// Returns none if the pilot hasn't been there, or has only just arrived, or landed on arriving.
 pub fn Lookout.sign(self, pilot: Pilot, cell: Cell) -> Sign? {
   // Those who have flown on are just those who were there, never circled and are now elsewhere.
   claim (result == :passed) == (@circles.get((pilot, cell)) == 0 and @last_seen(pilot).cell != cell)
@@ -74,5 +74,6 @@ pub fn Lookout.sign(self, pilot: Pilot, cell: Cell) -> Sign? {
     return if seen.is_circling { :circling(circles) } else { none }
   }
 
-  if circles == 0 { :passed } else { :left_after(circles) }
+  if circles != 0 { return :left_after(circles) }
+  if seen.cell == cell { none } else { :passed }
 }
