@@ -91,3 +91,15 @@ test "the player hears when a rival gives up on the cloud that they're heading f
   stage.go(:vera, spot(6))
   expect rival_news(before, stage.view(:player), :visit(spot(5), :straight)) == [news]
 }
+
+test "it's no news when a rival flies back through a cloud that they marked" {
+  var stage = Stage.new([(spot(5, 1), 50)])
+  stage.go(:vera, spot(5, 1))
+  stage.circle(:vera, 3)
+  stage.go(:vera, spot(6, 1))
+  stage.go(:vera, spot(5, 1))
+  before = copy stage.lookout
+  stage.go(:vera, spot(4, 1))
+  task: Task = each(Task.course, :visit(spot(5, 1), :straight))
+  expect rival_news(before, stage.view(:player), task) == []
+}

@@ -549,3 +549,10 @@ test "a rival who lands under a cloud isn't said to have flown on" {
   expect not reply.contains("Bruno flies on past h")
   expect not row_of(game.page(:clouds), "h").has("Bruno")
 }
+
+test "the list keeps a rival's circles while they fly back through the cloud" {
+  var game = game_after(8489, ["go b fast", "circle 3", "circle 3", "circle 3"])
+  expect game.page(:clouds).contains("Ines circled")
+  expect game.reply("go d cruise").contains("\n  Ines  4 km behind, gliding under b")
+  expect row_of(game.page(:clouds), "b").has("Ines")
+}
