@@ -40,6 +40,12 @@ pub fn Lookout.new() -> Lookout { Lookout {} }
 
 // Call this once as each move ends.
 pub fn Lookout.record(edit self, pilot: Pilot, sighting: Sighting) {
+  // Each circle is counted once, where it was flown, and none is forgotten.
+  claim every key: (Pilot, Cell) {
+    (@circles.get(key) else 0) - ((old @circles).get(key) else 0)
+      == if sighting.is_circling and key == (pilot, sighting.cell) { 1 } else { 0 }
+  }
+
   @latest[pilot] = sighting
   @circles.get_or_insert((pilot, sighting.cell), 0) += if sighting.is_circling { 1 } else { 0 }
 }
@@ -67,6 +73,9 @@ pub fn Sign.circles(self) -> Int {
 pub fn Lookout.sign(self, pilot: Pilot, cell: Cell) -> Sign? {
   // Those who have flown on are just those who were there, never circled and are now elsewhere.
   claim (result == :passed) == (@circles.get((pilot, cell)) == 0 and @last_seen(pilot).cell != cell)
+
+  // Wherever the pilot is now, the sign has every circle that they've been seen to make there.
+  claim (result?.circles() else 0) == (@circles.get((pilot, cell)) else 0)
 
   circles = try @circles.get((pilot, cell))
   seen = @last_seen(pilot)
