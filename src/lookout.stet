@@ -69,7 +69,7 @@ pub fn Sign.circles(self) -> Int {
   }
 }
 
-// Returns none if the pilot hasn't been there, or has only just arrived, or landed on arriving.
+// Returns none if the pilot hasn't been there, or is there now and has never circled in it.
 pub fn Lookout.sign(self, pilot: Pilot, cell: Cell) -> Sign? {
   // Those who have flown on are just those who were there, never circled and are now elsewhere.
   claim (result == :passed) == (@circles.get((pilot, cell)) == 0 and @last_seen(pilot).cell != cell)
@@ -79,10 +79,11 @@ pub fn Lookout.sign(self, pilot: Pilot, cell: Cell) -> Sign? {
 
   circles = try @circles.get((pilot, cell))
   seen = @last_seen(pilot)
-  if seen.cell == cell and seen.status is :flying {
-    return if seen.is_circling { :circling(circles) } else { none }
+  is_there = seen.cell == cell
+  if circles == 0 {
+    return if is_there { none } else { :passed }
   }
 
-  if circles != 0 { return :left_after(circles) }
-  if seen.cell == cell { none } else { :passed }
+  is_circling = is_there and seen.is_circling and seen.status is :flying
+  if is_circling { :circling(circles) } else { :left_after(circles) }
 }
