@@ -556,3 +556,10 @@ test "the list keeps a rival's circles while they fly back through the cloud" {
   expect game.reply("go d cruise").contains("\n  Ines  4 km behind, gliding under b")
   expect row_of(game.page(:clouds), "b").has("Ines")
 }
+
+test "a rival who marks a cloud and leaves within one kilometre isn't said to be circling" {
+  var game = game_after(3060, ["go b", "circle 3", "circle 3", "go d slow"])
+  reply = game.reply("")
+  expect reply.contains("\n  Ines  6 km ahead, gliding ") and reply.contains("Ines circled x2")
+  expect reply.starts_with("* Ines leaves e after only 2 circles.\n==")
+}
