@@ -1,6 +1,7 @@
 import ./course
 import ./helpers { Stage, day_with, spot }
 import ./hex { Cell }
+import ./pilots
 
 test "a visit stops for lift on the way, but not for a dead cloud" {
   var race = Race.new(day_with([(spot(2), 50), (spot(4), 300), (spot(9), 0)]))
@@ -102,4 +103,57 @@ test "it's no news when a rival flies back through a cloud that they marked" {
   stage.go(:vera, spot(4, 1))
   task: Task = each(Task.course, :visit(spot(5, 1), :straight))
   expect rival_news(before, stage.view(:player), task) == []
+}
+
+// Before the player next looks, a rival makes one or two moves, as they can in a kilometre's time.
+data Turn { seat: Seat, first: Act, second: Act? }
+type Seat = Int where 0 <= it < 2
+type Act = circle | cross  // `cross` flies into the cloud, or out of it.
+
+// Shows `observe` the stage before and after each turn. The rivals begin next door to cloud a.
+fn watch_cloud(cloud: Cell, turns: [Turn], observe: fn(Stage, Stage, pilots.Pilot)) {
+  next_door = cloud.step(:west)
+  var stage = Stage.new([(cloud, 50)])
+  for rival in pilots.rivals() { stage.go(rival, next_door) }
+  for turn in turns {
+    before = copy stage
+    rival = pilots.rivals()[turn.seat]
+    for act in [some(turn.first), turn.second].filter_map(act => act) {
+      own = stage.view(rival).glider
+      if own.status is not :flying { break }
+      crossing = own.toward(if own.cell == cloud { next_door } else { cloud }, :cruise)
+      stage.fly(rival, if act is :circle { :circle } else { crossing })
+    }
+
+    observe(before, stage, rival)
+  }
+}
+
+test "whatever the news says of a rival, their own flight bears out" (
+  turns: List<Turn>,
+  is_target: Bool,
+) {
+  cloud = spot(3)
+  task: Task = if is_target { :visit(cloud, :straight) } else { :course }
+  watch_cloud(cloud, turns, (before, after, rival) => {
+    own = after.view(rival).glider
+    circles = own.circles_in(cloud)
+    since = own.log[before.view(rival).glider.log.size - 1..]
+    has_left = any i in 1..since.size { since[i - 1].cell == cloud and since[i].cell != cloud }
+
+    var truths = List<Text>()
+    if own.cell == cloud and own.is_circling() and own.status is :flying {
+      truths.push("{rival.title} is circling under a.")
+    }
+
+    if has_left and circles == 0 {
+      truths.push("{rival.title} flies on past a without circling.")
+    }
+
+    if has_left {
+      truths.push("{rival.title} leaves a after only {circles.with_noun("circle")}.")
+    }
+
+    for item in rival_news(before.lookout, after.view(:player), task) { expect truths.has(item) }
+  })
 }
