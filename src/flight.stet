@@ -222,14 +222,22 @@ fn rival_news(before: Lookout, view: View, task: Task) -> List<Text> {
     for other in view.others() {
       sign = view.lookout.sign(other, cloud.cell)
       if sign == before.sign(other, cloud.cell) { continue }
-      if is_target and not was_passed and sign is some(:passed) {
-        news.push("{other.title} flies on past {cloud.letter} without circling.")
-      } else if is_target
-          and sign is some(:left_after(circles))
-          and circles <= belief.convincing_circles {
-        news.push("{other.title} leaves {cloud.letter} after only {circles.with_noun("circle")}.")
-      } else if not is_target and not was_marked and is_marking(sign) {
-        news.push("{other.title} is circling under {cloud.letter}.")
+
+      is_first_mark = not is_target and not was_marked and is_marking(sign)
+      has_left = view.lookout.last_seen(other).cell != cloud.cell
+      match sign {
+        some(:passed) if is_target and not was_passed =>
+          news.push("{other.title} flies on past {cloud.letter} without circling.")
+        some(:circling(_)) if is_first_mark =>
+          news.push("{other.title} is circling under {cloud.letter}.")
+        some(:left_after(circles)) if has_left => {
+          if is_first_mark or (is_target and circles <= belief.convincing_circles) {
+            news.push(
+              "{other.title} leaves {cloud.letter} after only {circles.with_noun("circle")}."
+            )
+          }
+        }
+        else => {}
       }
     }
   }
