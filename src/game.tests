@@ -563,3 +563,11 @@ test "a rival who marks a cloud and leaves within one kilometre isn't said to be
   expect reply.contains("\n  Ines  6 km ahead, gliding ") and reply.contains("Ines circled x2")
   expect reply.starts_with("* Ines leaves e after only 2 circles.\n==")
 }
+
+test "the player hears that a rival has turned their cloud down, however far off it is" {
+  var game = game_after(12, ["go a", "climb", "circle 12"])
+  expect game.row("k").km == 31 and not row_of(game.page(:clouds), "k").has("Ines")
+  reply = game.reply("go k slow")
+  expect game.page(:clouds).contains("Ines flew on")
+  expect reply.contains("* Ines flies on past k without circling.\n") and game.row("k").km > 18
+}
