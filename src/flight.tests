@@ -112,7 +112,7 @@ type Act = circle | cross  // `cross` flies into the cloud, or out of it.
 
 // Shows `observe` the stage before and after each turn. The rivals begin next door to cloud a.
 fn watch_cloud(cloud: Cell, turns: [Turn], observe: fn(Stage, Stage, pilots.Pilot)) {
-  next_door = cloud.step(:west)
+  next_door = cloud.step(cloud.heading_to(course.home))
   var stage = Stage.new([(cloud, 50)])
   for rival in pilots.rivals() { stage.go(rival, next_door) }
   for turn in turns {
@@ -155,5 +155,25 @@ test "whatever the news says of a rival, their own flight bears out" (
     }
 
     for item in rival_news(before.lookout, after.view(:player), task) { expect truths.has(item) }
+  })
+}
+
+test "wherever the player's cloud is, they hear of the first to pass it and of every short stay" (
+  turns: List<Turn>,
+) {
+  // These are just ahead, far ahead, off to one side and behind.
+  cloud = each(spot(3), Cell { q: 19, r: -12 }, Cell { q: 6, r: 0 }, Cell { q: -6, r: 6 })
+  watch_cloud(cloud, turns, (before, after, rival) => {
+    (was, own) = (before.view(rival).glider, after.view(rival).glider)
+    if was.cell != cloud or own.cell == cloud { return }
+
+    circles = own.circles_in(cloud)
+    is_first_to_pass = circles == 0 and before.gliders.all(flown => {
+      flown.cell == cloud or not flown.felt.has(cloud) or flown.circles_in(cloud) > 0
+    })
+
+    is_short_stay = 1 <= circles <= 3 and (was.is_circling() or circles > was.circles_in(cloud))
+    news = rival_news(before.lookout, after.view(:player), :visit(cloud, :direct))
+    expect news.size == if is_first_to_pass or is_short_stay { 1 } else { 0 }
   })
 }
