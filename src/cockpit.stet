@@ -8,13 +8,9 @@ import ./pilots { Pilot }
 import ./sky { Cloud }
 import ./units
 
-// Returns the clouds that are worth a pilot's attention: those ahead, and any that are very near.
-pub fn nearby_clouds(view: View) -> List<Cloud> {
-  own = view.glider
-  view.chart.clouds.filter(cloud => {
-    route = own.leg.route(own.cell, cloud.cell)
-    route.is_just_ahead() or 1 <= own.cell.distance(cloud.cell) <= 4
-  })
+// Returns true if the cloud is worth a pilot's attention, because it's ahead or very near.
+pub fn is_nearby(own: Glider, cloud: Cloud) -> Bool {
+  own.leg.route(own.cell, cloud.cell).is_just_ahead() or 1 <= own.cell.distance(cloud.cell) <= 4
 }
 
 pub fn panel(view: View, speed: Speed) -> Text {
@@ -31,7 +27,7 @@ pub fn panel(view: View, speed: Speed) -> Text {
     lines.push("  {other.title.pad_end(6)}{whereabouts(view, other)}")
   }
 
-  clouds = nearby_clouds(view)
+  clouds = view.chart.clouds.filter(cloud => is_nearby(own, cloud))
   lines.push(if clouds.is_empty() { "No clouds ahead." } else { cloud_table(view, clouds, speed) })
   lines.join("\n")
 }

@@ -214,9 +214,11 @@ fn rival_news(before: Lookout, view: View, task: Task) -> List<Text> {
   var news = List<Text>()
   if task is :climb(_) | :circle(_) { return news }
 
-  for cloud in cockpit.nearby_clouds(view) {
-    if view.glider.felt.has(cloud.cell) { continue }
+  for cloud in view.chart.clouds {
     is_target = task is :visit(target, _) and target == cloud.cell
+    if view.glider.felt.has(cloud.cell) { continue }
+    if not is_target and not cockpit.is_nearby(view.glider, cloud) { continue }
+
     was_marked = view.others().any(other => is_marking(before.sign(other, cloud.cell)))
     was_passed = view.others().any(other => before.sign(other, cloud.cell) == :passed)
     for other in view.others() {
