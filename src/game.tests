@@ -571,3 +571,15 @@ test "the player hears that a rival has turned their cloud down, however far off
   expect game.page(:clouds).contains("Ines flew on")
   expect reply.contains("* Ines flies on past k without circling.\n") and game.row("k").km > 18
 }
+
+test "the debrief has what the player expected of a far cloud that they set out for" {
+  var game = game_after(5, ["go k"])
+  expect game.prompt().ends_with("carries on to k)") and row_of(game.page(:clouds), "k").has("1.0?")
+  expect row_of(game.reply("quit"), "k")[2] == "1.0"
+}
+
+test "the debrief has what a rival expected of a cloud that they set out for and never reached" {
+  (day, letter, believed) = each((1046, "y", "0.9"), (157, "n", "1.9"))
+  var game = Game.new(day)
+  expect row_of(game.reply("quit"), letter)[3] == believed
+}
