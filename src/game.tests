@@ -583,3 +583,29 @@ test "the debrief has what a rival expected of a cloud that they set out for and
   var game = Game.new(day)
   expect row_of(game.reply("quit"), letter)[3] == believed
 }
+
+test "whichever cloud the player sets out for, the debrief has their last estimate of it" (
+  seed: Int,
+  first: FirstStart,
+  letter: Letter,
+) {
+  for km in first..course.length by 20 {
+    var game = game_at(seed, km)
+    cloud = copy game.race.player_view().chart.clouds[letter]
+    if game.race.player.felt.has(cloud.cell) { continue }
+
+    var reply = game.reply("go {cloud.letter}")
+    if game.interrupted is not none {
+      listed = game.page(:clouds)
+      reply = game.reply("quit")
+      expect row_of(listed, cloud.letter).has("{believed_of(reply, cloud.letter)}?")
+    }
+
+    if game.is_over { expect believed_of(reply, cloud.letter) != "-" }
+  }
+}
+
+// Returns the player's belief in the debrief's table.
+fn believed_of(report: Str, letter: Str) -> Str {
+  row_of(report.cut_text("BELIEF AND TRUTH").1 else panic("it's a debrief"), letter)[2]
+}

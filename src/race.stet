@@ -31,11 +31,13 @@ fn Rival.tick(edit self, now: Int, day: Day, seen: Lookout) {
     identical(self, old self)
   }
 
-  claim @diary.has_no_hindsight(
-    old @diary,
-    View { pilot: @pilot, glider: old @glider, chart: day.chart, lookout: seen },
-    @glider.cell,
-  )
+  spec outlook = View { pilot: old @pilot, glider: old @glider, chart: day.chart, lookout: seen }
+  claim @diary.has_no_hindsight(old @diary, outlook, @glider.cell)
+
+  // The belief on which a rival heads for a cloud is on record, however far off the cloud is.
+  claim every cloud in day.chart.clouds {
+    if has_turn and @plan.cloud() == cloud.cell { @diary.has_noted(outlook, cloud.cell) }
+  }
 
   if @due() != now or @glider.status is not :flying { return }
   view = View { pilot: @pilot, glider: @glider, chart: day.chart, lookout: seen }
