@@ -27,8 +27,9 @@ The game's `rules` page gives the sink rates and how the air behaves.
 - Each thermal is under a cloud that everybody can see. All clouds look alike, and many have nothing
   worth stopping for.
 - In the debrief, the player's belief is the estimate that the cockpit showed, unless they gave their
-  own with `guess`. It's the last estimate while the cloud was unfelt, and just ahead or next door, taken
-  as each move begins and when the player gives up.
+  own with `guess`. It's the last estimate while the cloud was unfelt, and just ahead, next door or the
+  one that they were heading for. It's taken as each move begins and when the player gives up. A rival's
+  belief is taken in the same way.
 - Pilots start two minutes apart, in the order Ines, Vera, the player, Bruno, Otto. Each is timed from
   their own start. Those who don't finish are ranked by the distance left, and equal results share a place.
 - Distances are counted on a grid of 1 km hexagons. A move is one kilometre or one circle, in the air

@@ -7,7 +7,7 @@ import ./tactics { Choice, Decision, Plan }
 pub data Fake { cloud: Cell, weighed: List<Choice> }
 
 pub type Diary {
-  // The last belief about each cloud before the pilot felt it, or left it behind.
+  // The last belief about each cloud before the pilot felt it, or put it out of mind.
   pub readonly beliefs: Map<Cell, Belief> = Map(),
   // The plan on which the pilot reached each cloud that they set out for.
   pub readonly visits: Map<Cell, Plan> = Map(),
@@ -34,15 +34,16 @@ pub spec fn Diary.has_no_hindsight(self, before: Diary, view: View, cell: Cell) 
     and every felt, _ in view.glider.felt { @beliefs.get(felt) == before.beliefs.get(felt) }
 }
 
-// Call this before each move.
-pub fn Diary.note_beliefs(edit self, view: View) {
+// Call this before each move. `aim` is the cloud that the pilot is heading for, if any.
+pub fn Diary.note_beliefs(edit self, view: View, aim: Cell? = none) {
   // There's no hindsight: feeling a thermal doesn't change what the pilot had believed of it.
   claim every cell, _ in view.glider.felt { @beliefs.get(cell) == (old @beliefs).get(cell) }
   claim identical(@guesses, old @guesses)
 
-  // Whichever cloud the move may enter, the belief from just before it is on record.
+  // The belief is on record for the aim, and for whichever cloud the move may enter.
   claim every cloud in view.chart.clouds {
-    if view.glider.cell.steps_to(cloud.cell) == 1 and not view.glider.felt.has(cloud.cell) {
+    if (aim == cloud.cell or view.glider.cell.steps_to(cloud.cell) == 1)
+        and not view.glider.felt.has(cloud.cell) {
       @has_noted(view, cloud.cell)
     }
   }
@@ -52,7 +53,9 @@ pub fn Diary.note_beliefs(edit self, view: View) {
     if own.felt.has(cloud.cell) { continue }
     route = own.leg.route(own.cell, cloud.cell)
     is_next_door = own.cell.distance(cloud.cell) == 1
-    if is_next_door or route.is_just_ahead() { @beliefs[cloud.cell] = @belief_in(view, cloud.cell) }
+    if aim == cloud.cell or is_next_door or route.is_just_ahead() {
+      @beliefs[cloud.cell] = @belief_in(view, cloud.cell)
+    }
   }
 }
 

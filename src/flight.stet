@@ -118,7 +118,7 @@ pub fn fly(edit race: Race, task: Task, speed: Speed) -> Outcome {
 
     before = copy race.player
     seen_before = copy race.player_view().lookout
-    race.fly(next_move(race.player, current, speed))
+    race.fly(next_move(race.player, current, speed), current.cloud())
 
     // One move keeps what the loop began with, whether or not the order ends here.
     prove if task is :visit(..) { has_glided(start, race.player, speed) } by {
@@ -198,7 +198,7 @@ fn own_news(before: Glider, own: Glider, task: Task, speed: Speed) -> List<Text>
   if own.height < low_height <= before.height { news.push("You're getting low.") }
   if before.height < sky.cloudbase <= own.height { news.push("You're at cloudbase.") }
 
-  is_on_the_way = task is not :visit(target, _) or target != own.cell
+  is_on_the_way = task.cloud() != own.cell
   if is_on_the_way
       and not before.felt.has(own.cell)
       and own.climb_here() is some(climb)
@@ -215,7 +215,7 @@ fn rival_news(before: Lookout, view: View, task: Task) -> List<Text> {
   if task is :climb(_) | :circle(_) { return news }
 
   for cloud in view.chart.clouds {
-    is_target = task is :visit(target, _) and target == cloud.cell
+    is_target = task.cloud() == cloud.cell
     if view.glider.felt.has(cloud.cell) { continue }
     if not is_target and not cockpit.is_nearby(view.glider, cloud) { continue }
 

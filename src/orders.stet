@@ -17,6 +17,13 @@ pub type Task =
   | climb(height: Int)  // in centimetres
   | circle(circles: Int)
 
+pub fn Task.cloud(self) -> Cell? {
+  match self {
+    :visit(cloud, _) => cloud
+    :course | :climb(_) | :circle(_) => none
+  }
+}
+
 pub type Page = look | map | clouds | log | rules | help
 
 pub type Order =

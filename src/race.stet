@@ -42,7 +42,7 @@ fn Rival.tick(edit self, now: Int, day: Day, seen: Lookout) {
   if @due() != now or @glider.status is not :flying { return }
   view = View { pilot: @pilot, glider: @glider, chart: day.chart, lookout: seen }
   decision = tactics.decide(view, @plan)
-  @diary.note_beliefs(view)
+  @diary.note_beliefs(view, decision.plan.cloud())
   @plan = decision.plan
   @glider.fly(decision.move, day.sky)
   @diary.note_move(decision, @glider.cell)
@@ -91,6 +91,7 @@ pub type Race {
   day: Day,
   pub readonly player: Glider,
   pub readonly player_diary: Diary = Diary.new(),
+  player_aim: Cell? = none,  // the cloud that the player's latest move was heading for
   field: Field,
 }
   // Everybody flies through the same sky, and feels its true strengths.
@@ -119,12 +120,14 @@ pub spec fn Race.looks_like(self, other: Race) -> Bool {
     and identical(@field.lookout, other.field.lookout)
 }
 
-pub fn Race.fly(edit self, move: Move) {
+// `aim` is the cloud that the player is heading for, if any.
+pub fn Race.fly(edit self, move: Move, aim: Cell? = none) {
   require @player.status is :flying
 
   claim @player.log.size == (old @player).log.size + 1 and @player.log.last()?.move == move
   claim @player_diary.has_no_hindsight(old @player_diary, (old self).player_view(), @player.cell)
 
+  @player_aim = aim
   @note_beliefs()
   @player.fly(move, @day.sky)
   @field.watch_player(@day, move.seconds(), lookout.sight(@player))
@@ -132,7 +135,7 @@ pub fn Race.fly(edit self, move: Move) {
 
 fn Race.note_beliefs(edit self) {
   view = View { pilot: :player, glider: @player, chart: @day.chart, lookout: @field.lookout }
-  @player_diary.note_beliefs(view)
+  @player_diary.note_beliefs(view, @player_aim)
 }
 
 pub fn Race.note_guess(edit self, cloud: Cell, climb: Int) {

@@ -23,7 +23,7 @@ pub fn moved_to(race: Race, take day: Day) -> Race {
     }
   }
 
-  Race { day, player: race.player, player_diary: race.player_diary, field }
+  Race { ..race, day, field }
 }
 
 test "on any day, every flight ends" (seed: Int) {

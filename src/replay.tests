@@ -1,5 +1,6 @@
 // Checks whole races against a plain model, which has no diaries and none of the race's clock. It
 // flies everybody's logged moves again in order of time, and asks each pilot what they think.
+import ./belief { View }
 import ./debrief
 import ./glider { Glider, Move }
 import ./helpers { Stage }
@@ -17,11 +18,13 @@ type Act = guess(cloud: CloudNumber, climb: Climb) | fake
 type CloudNumber = Int where 0 <= it < 26
 type Climb = Int where -100 <= it <= 500
 
-data Played { race: Race, guesses: Map<Cell, Int> }
+// `aims` has the cloud that the player was heading for on each move.
+data Played { race: Race, guesses: Map<Cell, Int>, aims: List<Cell?> }
 
 // The player flies as a computer pilot would, apart from their whims.
 fn play(seed: Int, whims: [Whim], gives_up_at: u8?) -> Played {
   var race = Race.new(Day.new(seed)), guesses = Map<Cell, Int>(), plan: Plan = :glide_on
+  var aims = List<Cell?>()
   while race.player.status is :flying {
     moves = race.player.log.size
     if gives_up_at is some(last) and last == moves { break }
@@ -40,11 +43,12 @@ fn play(seed: Int, whims: [Whim], gives_up_at: u8?) -> Played {
     }
 
     plan = decision.plan
-    race.fly(decision.move)
+    aims.push(plan.cloud())
+    race.fly(decision.move, plan.cloud())
   }
 
   race.fly_out()
-  Played { race, guesses }
+  Played { race, guesses, aims }
 }
 
 // Returns the gliders in the order of `Pilot.all`.
@@ -102,16 +106,33 @@ test "every rival's every move follows from their own glider and the moves that 
   })
 }
 
-// Returns the last thing that each pilot thought of each unfelt cloud that was ahead or next door.
-fn beliefs_in(played: Played) -> Map<(Pilot, Cell), Int> {
-  var beliefs = Map<(Pilot, Cell), Int>()
+// Is like `replay`, but also gives the cloud that the pilot is heading for.
+fn replay_with_aims(played: Played, observe: fn(View, Event, Cell?)) {
+  var plans = Pilot.all.map(_ => Plan.glide_on)
   replay(played.race, (stage, event) => {
     view = stage.view(event.pilot)
+    if event.pilot is :player {
+      // A player who gives up was still heading where their last move was.
+      aim = played.aims.first_items(view.glider.log.size + 1).last() else none
+      observe(view, event, aim)
+    } else {
+      edit plan = plans[Int(event.pilot)]
+      plan = tactics.decide(view, plan).plan
+      observe(view, event, plan.cloud())
+    }
+  })
+}
+
+// Returns the last thing that each pilot thought of each unfelt cloud that was ahead, next door or
+// their aim.
+fn beliefs_in(played: Played) -> Map<(Pilot, Cell), Int> {
+  var beliefs = Map<(Pilot, Cell), Int>()
+  replay_with_aims(played, (view, event, aim) => {
     own = view.glider
     for cloud in view.chart.clouds {
       is_in_mind =
         own.leg.route(own.cell, cloud.cell).is_just_ahead() or own.cell.distance(cloud.cell) == 1
-      if is_in_mind and own.log.all(entry => entry.cell != cloud.cell) {
+      if (is_in_mind or aim == cloud.cell) and own.log.all(entry => entry.cell != cloud.cell) {
         beliefs[(event.pilot, cloud.cell)] = view.belief(cloud.cell).climb
       }
     }
