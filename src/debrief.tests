@@ -57,3 +57,21 @@ test "on any day, the debrief has every cloud's true climb, and the quickest fin
   winner = home.min_by(rival => rival.glider.clock) else return
   expect lines[lines.size - 5].starts_with("1  {winner.pilot.title} ")
 }
+
+test "a rival who only crosses a cloud on the way home isn't said to have come after anybody" {
+  var race = Race.new(Day.new(14))
+  race.fly_out()
+  z = race.secrets().day.chart.clouds[25].cell
+  otto = race.secrets().rivals[3]
+  expect otto.glider.felt.has(z) and not otto.diary.visits.has(z)
+  expect not report(race).contains("Otto came after Bruno, expecting 2.8.")
+}
+
+test "the player is only said to have come after a faker if they were heading for that cloud" {
+  (lure, beyond) = (spot(5, 1), spot(10, -1))
+  aim = each(lure, beyond)
+  var race = Race.new(day_with([(lure, 50), (beyond, 500), (spot(12, 6), 500)]))
+  while race.player.cell != lure { race.fly(race.player.toward(lure, :cruise), aim) }
+  race.fly_out()
+  expect report(race).contains("You came after Ines") == (aim == lure)
+}
