@@ -58,7 +58,7 @@ test "on any day, the debrief has every cloud's true climb, and the quickest fin
   expect lines[lines.size - 5].starts_with("1  {winner.pilot.title} ")
 }
 
-test "a rival who only crosses a cloud on the way home isn't said to have come after anybody" {
+test "a rival who only crosses a cloud isn't said to have come after anybody" {
   var race = Race.new(Day.new(14))
   race.fly_out()
   z = race.secrets().day.chart.clouds[25].cell

@@ -256,6 +256,43 @@ test "whoever is said to have come after somebody expected what they really beli
   }
 }
 
+// Returns each line of the debrief's stories that has this phrase, after its cloud's letter.
+fn told(phrase: Str, race: Race) -> List<Text> {
+  var lines = List<Text>(), letter = ""
+  for line in lines_after("TACTICS", debrief.report(race)) {
+    if line.strip_prefix("Under ") is some(rest) { letter = rest[..1] }
+    if line.contains(phrase) { lines.push("{letter}: {line}") }
+  }
+
+  lines.sorted()
+}
+
+test "those who came after somebody are just those who headed into a poor cloud on their word" (
+  seed: Int,
+  whims: List<Whim>,
+) {
+  played = play(seed, whims, none)
+  thermals = played.race.secrets().day.sky.thermals
+  var expected = List<Text>()
+  replay_with_aims(played, (view, event, aim) => {
+    (some(cell), :begins(:glide(heading, _))) = (aim, event.what) else return
+    is_poor = thermals.get(cell) is some(0..200)
+    if view.glider.cell.step(heading) != cell or not is_poor { return }
+
+    belief = view.belief(cell)
+    hope = (if event.pilot is :player { played.guesses.get(cell) } else { none }) else belief.climb
+    if belief.leader is some(leader) and hope > 100 {
+      letter = view.chart.cloud_at(cell)?.letter else panic("an aim is a cloud")
+      name = if leader is :player { "you" } else { leader.title }
+      expected.push(
+        "{letter}: {event.pilot.title} came after {name}, expecting {units.rate(hope)}."
+      )
+    }
+  })
+
+  expect told(" came after ", played.race) == expected.sorted()
+}
+
 fn expect_no_second_stop(race: Race) {
   for rival in race.secrets().rivals {
     runs = rival.glider.log.chunks_by(entry => entry.move is :circle)
