@@ -30,6 +30,8 @@ The game's `rules` page gives the sink rates and how the air behaves.
   own with `guess`. It's the last estimate while the cloud was unfelt, and just ahead, next door or the
   one that they were heading for. It's taken as each move begins and when the player gives up. A rival's
   belief is taken in the same way.
+- The debrief says that a pilot "came after" another if they reached a climb of under 1 m/s that they
+  were heading for, expecting more than 1 m/s, where the other had circled. Crossing it doesn't count.
 - Pilots start two minutes apart, in the order Ines, Vera, the player, Bruno, Otto. Each is timed from
   their own start. Those who don't finish are ranked by the distance left, and equal results share a place.
 - Distances are counted on a grid of 1 km hexagons. A move is one kilometre or one circle, in the air

@@ -112,11 +112,11 @@ fn arrival_time(flight: Flight, cloud: Cell) -> Int {
   flight.pilot.start + log[..=arrival].sum(entry => entry.move.seconds())
 }
 
-// Returns the rival whose circling raised this pilot's hopes of a cloud that they then flew into.
+// Returns the rival whose circling raised this pilot's hopes of a cloud that they then flew to.
 fn lured_by(flight: Flight, cloud: Cell) -> (Pilot, Int)? {
-  believed = try flight.diary.beliefs.get(cloud)
-  if believed.climb <= belief.average_climb or not flight.glider.felt.has(cloud) { return none }
-  (try believed.leader, believed.climb)
+  some(:follow(_, leader)) = flight.diary.visits.get(cloud) else return none
+  believed = flight.diary.beliefs.get(cloud) else panic("a pilot's aim has a belief")
+  if believed.climb > belief.average_climb { (leader, believed.climb) } else { none }
 }
 
 // Says why a pilot circled. A rival's honest climb is only worth a line if it misled somebody.

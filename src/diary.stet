@@ -77,7 +77,7 @@ fn Diary.belief_in(self, view: View, cloud: Cell) -> Belief {
   Belief { ..from_signs, climb: @guesses.get(cloud) else from_signs.climb }
 }
 
-// Call this after each of a computer pilot's moves, with the cell where it ended.
+// Call this after each move, with the cell where it ended.
 pub fn Diary.note_move(edit self, decision: Decision, cell: Cell) {
   if decision.plan.cloud() == cell { @visits[cell] = decision.plan }
   if decision.plan is :fake and not @fakes.any(fake => fake.cloud == cell) {

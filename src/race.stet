@@ -9,7 +9,7 @@ import ./hex { Cell }
 import ./lookout { Lookout, Sighting }
 import ./pilots { Pilot }
 import ./sky { Day, Sky }
-import ./tactics { Plan }
+import ./tactics { Decision, Plan }
 
 pub data Rival {
   pilot: Pilot,
@@ -91,7 +91,7 @@ pub type Race {
   day: Day,
   pub readonly player: Glider,
   pub readonly player_diary: Diary = Diary.new(),
-  player_aim: Cell? = none,  // the cloud that the player's latest move was heading for
+  player_plan: Plan = :glide_on,  // what the player's latest move was for, as a rival would put it
   field: Field,
 }
   // Everybody flies through the same sky, and feels its true strengths.
@@ -127,15 +127,20 @@ pub fn Race.fly(edit self, move: Move, aim: Cell? = none) {
   claim @player.log.size == (old @player).log.size + 1 and @player.log.last()?.move == move
   claim @player_diary.has_no_hindsight(old @player_diary, (old self).player_view(), @player.cell)
 
-  @player_aim = aim
+  @player_plan = match aim {
+    some(cloud) if not @player.felt.has(cloud) => tactics.plan_for(@player_view(), cloud)
+    else => :glide_on
+  }
+
   @note_beliefs()
   @player.fly(move, @day.sky)
+  @player_diary.note_move(Decision { plan: @player_plan, move }, @player.cell)
   @field.watch_player(@day, move.seconds(), lookout.sight(@player))
 }
 
 fn Race.note_beliefs(edit self) {
   view = View { pilot: :player, glider: @player, chart: @day.chart, lookout: @field.lookout }
-  @player_diary.note_beliefs(view, @player_aim)
+  @player_diary.note_beliefs(view, @player_plan.cloud())
 }
 
 pub fn Race.note_guess(edit self, cloud: Cell, climb: Int) {

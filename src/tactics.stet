@@ -159,7 +159,7 @@ fn trouble(pilot: Pilot, height: Int) -> Int {
   metres_low * metres_low / 500
 }
 
-fn plan_for(view: View, cloud: Cell) -> Plan {
+pub fn plan_for(view: View, cloud: Cell) -> Plan {
   if view.belief(cloud).leader is some(leader) { :follow(cloud, leader) } else { :scout(cloud) }
 }
 
