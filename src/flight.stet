@@ -1,6 +1,7 @@
 // Flies one of the player's tasks, a move at a time, until there's something to decide.
 import ./belief { View }
 import ./cockpit
+import ./course { Leg }
 import ./final_glide { margin }
 import ./glider { Glider, Move, Speed }
 import ./hex { Cell }
@@ -116,7 +117,8 @@ pub fn fly(edit race: Race, task: Task, speed: Speed) -> Outcome {
 
     invariant if task is :course { current == task and is_on_course(start, race.player, speed) }
 
-    before = copy race.player
+    spec before = race.player
+    earlier = Readings.of(race.player, speed)
     seen_before = copy race.player_view().lookout
     race.fly(next_move(race.player, current, speed), current.cloud())
 
@@ -138,12 +140,12 @@ pub fn fly(edit race: Race, task: Task, speed: Speed) -> Outcome {
 
     if race.player.status is not :flying { return Outcome { news: [], rest: none } }
 
-    rest = rest_of(current, before, race.player)
+    rest = rest_of(current, earlier, race.player)
     view = race.player_view()
     is_on_final_glide = current is :course and can_finish(race.player, speed)
     var news = List<Text>()
     if not is_on_final_glide {
-      news = own_news(before, race.player, current, speed) + rival_news(seen_before, view, current)
+      news = own_news(earlier, race.player, current, speed) + rival_news(seen_before, view, current)
     }
 
     if rest is none or not news.is_empty() { return Outcome { news, rest } }
@@ -170,8 +172,20 @@ fn next_move(own: Glider, task: Task, speed: Speed) -> Move {
   }
 }
 
+// What a move may change that's worth news. Copying the glider would copy its whole log.
+data Readings { height: Int, leg: Leg, can_finish: Bool, thermals_felt: Int }
+
+fn Readings.of(own: Glider, speed: Speed) -> Readings {
+  Readings {
+    height: own.height,
+    leg: own.leg,
+    can_finish: can_finish(own, speed),
+    thermals_felt: own.felt.size,
+  }
+}
+
 // Returns what's left of the task after one move, or none if it's done.
-fn rest_of(task: Task, before: Glider, after: Glider) -> Task? {
+fn rest_of(task: Task, before: Readings, after: Glider) -> Task? {
   match task {
     :visit(cloud, _) => if after.cell == cloud { none } else { task }
     :course => task
@@ -187,9 +201,9 @@ fn can_finish(own: Glider, speed: Speed) -> Bool { final_glide.report(own, speed
 
 // Returns what one move has changed for the player. A final glide that's going well isn't
 // disturbed.
-fn own_news(before: Glider, own: Glider, task: Task, speed: Speed) -> List<Text> {
+fn own_news(before: Readings, own: Glider, task: Task, speed: Speed) -> List<Text> {
   var news = List<Text>()
-  if can_finish(own, speed) != can_finish(before, speed) {
+  if can_finish(own, speed) != before.can_finish {
     verdict = if can_finish(own, speed) { "now" } else { "no longer" }
     news.push("Home is {verdict} reachable at {speed.name}, in still air.")
   }
@@ -200,7 +214,7 @@ fn own_news(before: Glider, own: Glider, task: Task, speed: Speed) -> List<Text>
 
   is_on_the_way = task.cloud() != own.cell
   if is_on_the_way
-      and not before.felt.has(own.cell)
+      and own.felt.size > before.thermals_felt
       and own.climb_here() is some(climb)
       and climb > 0 {
     news.push("You fly into a thermal of {units.signed_rate(climb)} m/s on the way.")
