@@ -12,7 +12,7 @@ pub type Diary {
   // The plan on which the pilot reached each cloud that they set out for.
   pub readonly visits: Map<Cell, Plan> = Map(),
   pub readonly fakes: List<Fake> = [],
-  guesses: Map<Cell, Int> = Map(),  // the player's own, which replace the cockpit's
+  pub readonly guesses: Map<Cell, Int> = Map(),  // the player's own, which replace the cockpit's
 }
 
 pub fn Diary.new() -> Diary { Diary {} }
@@ -25,13 +25,14 @@ pub spec fn Diary.has_noted(self, view: View, cloud: Cell) -> Bool {
 
 // Returns true if a move from this view into `cell` has left the record as it should be. A cloud
 // that it finds out about has the belief from before, and those that were already felt are as they
-// were.
+// were. So are the guesses.
 pub spec fn Diary.has_no_hindsight(self, before: Diary, view: View, cell: Cell) -> Bool {
   is_found_out = cell != view.glider.cell
     and not view.glider.felt.has(cell)
     and any cloud in view.chart.clouds { cloud.cell == cell }
   (if is_found_out { @has_noted(view, cell) })
     and every felt, _ in view.glider.felt { @beliefs.get(felt) == before.beliefs.get(felt) }
+    and identical(@guesses, before.guesses)
 }
 
 // Call this before each move. `aim` is the cloud that the pilot is heading for, if any.

@@ -80,6 +80,17 @@ fn Game.obey(edit self, order: Order) -> Text {
       and has_glided(start, @race.player, old @speed)
   }
 
+  // A guess about an unfelt cloud is always taken, and leaves the other guesses alone.
+  claim if order is :guess(cloud, climb) and not start.felt.has(cloud) {
+    succeeds and @race.player_diary.guesses.get(cloud) == climb
+  }
+
+  claim every other: Cell {
+    if order is :guess(cloud, _) and cloud != other {
+      @race.player_diary.guesses.get(other) == (old @race).player_diary.guesses.get(other)
+    }
+  }
+
   // Nothing else moves the glider, or loses the order that was interrupted.
   claim if fails { identical(self, old self) }
   claim if order is :show(_) | :guess(..) | :set_speed(_) {
