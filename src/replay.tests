@@ -293,6 +293,54 @@ test "those who came after somebody are just those who headed into a poor cloud 
   expect told(" came after ", played.race) == expected.sorted()
 }
 
+// Returns the plan for each of a rival's moves.
+fn plans_in(race: Race) -> Map<Pilot, List<Plan>> {
+  var plans = Map<Pilot, List<Plan>>()
+  replay(race, (stage, event) => {
+    if event.pilot is :player { return }
+    edit earlier = plans.get_or_insert(event.pilot, [])
+    plan = tactics.decide(stage.view(event.pilot), earlier.last() else :glide_on).plan
+    earlier.push(plan)
+  })
+
+  plans
+}
+
+test "the debrief owns up to every fake and no other, and counts each rival's habits" (
+  seed: Int,
+  whims: List<Whim>,
+) {
+  race = play(seed, whims, none).race
+  chart = race.secrets().day.chart
+  var fakes = List<Text>(), habits = List<Text>()
+  for pilot, plans in plans_in(race) {
+    log = copy gliders_of(race)[Int(pilot)].log
+    var faked = Set<Cell>(), scouted = 0, followed = 0
+    for move, plan in plans {
+      cell = log[move].cell
+      match plan {
+        :fake => _ = faked.add(cell)
+        :scout(aim) if aim == cell => scouted += 1
+        :follow(aim, _) if aim == cell => followed += 1
+        else => {}
+      }
+    }
+
+    for cell in faked {
+      circles = log.filter(entry => entry.cell == cell and entry.move is :circle)
+      stay = "{circles.size.with_noun("circle")} from {units.metres(circles[0].height)}"
+      letter = chart.cloud_at(cell)?.letter else panic("a fake is under a cloud")
+      fakes.push("{letter}: {pilot.title} FAKED a climb, and made {stay}.")
+    }
+
+    visits = "scouted {scouted.with_noun("cloud")}, followed somebody to {followed}"
+    habits.push(": {pilot.title} {visits} and faked at {faked.size}.")
+  }
+
+  expect told(" FAKED ", race) == fakes.sorted()
+  expect told(" scouted ", race) == habits.sorted()
+}
+
 fn expect_no_second_stop(race: Race) {
   for rival in race.secrets().rivals {
     runs = rival.glider.log.chunks_by(entry => entry.move is :circle)
