@@ -341,6 +341,28 @@ test "the debrief owns up to every fake and no other, and counts each rival's ha
   expect told(" scouted ", race) == habits.sorted()
 }
 
+test "a rival is said to have meant it just where somebody came after them, and they didn't fake" (
+  seed: Int,
+  whims: List<Whim>,
+) {
+  race = play(seed, whims, none).race
+  (lures, fakes) = (told(" came after ", race), told(" FAKED ", race))
+  var expected = List<Text>()
+  for cloud in race.secrets().day.chart.clouds {
+    for rival in pilots.rivals() {
+      subject = "{cloud.letter}: {rival.title}"
+      has_lured = lures.any(line => {
+        line.starts_with("{cloud.letter}:") and line.contains(" after {rival.title},")
+      })
+
+      if has_lured and not fakes.any(line => line.starts_with(subject)) { expected.push(subject) }
+    }
+  }
+
+  honest = told(" meant it", race).map(line => copy line.cut_text(" meant it").0)
+  expect honest == expected.sorted()
+}
+
 fn expect_no_second_stop(race: Race) {
   for rival in race.secrets().rivals {
     runs = rival.glider.log.chunks_by(entry => entry.move is :circle)
