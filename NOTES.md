@@ -5,6 +5,11 @@
    because cruise is out of it sooner. That's the only case in which faster doesn't cost more, and it never
    costs less. It's left so, since the mend is to change a published sink rate or the 1 m/s of sinking
    air, and either would change every race.
+2. What should the rivals see of a player who has given up? Today the glider stays as it was last seen, so
+   one who quits while circling seems to circle there for good. That sways the rivals, and so the rest of
+   the debrief. The alternative is to show it as landed.
+3. Should `circle 10` be over at cloudbase, with circles still to make? Today it is, so an empty line
+   doesn't carry on with it. The alternative is to interrupt it there, as other news does.
 
 ## Rules that must always hold
 1. My height changes only by the published sink rates and the air that I really flew through. The same
@@ -44,9 +49,12 @@ The game's `rules` page gives the sink rates and how the air behaves.
   refused order or a change of speed. Typing `go` again is a new order, and flies what the list shows then.
 - If an interrupted `go` is for a cloud that's now listed via a later turnpoint, the prompt says "an empty
   line carries on straight to p". An interrupted `direct` always says "carries on to p".
-- An order is interrupted by lift on the way, sinking below 250 m, reaching cloudbase, home coming into
-  or out of reach, and, under `course`, a turnpoint. A glide is also interrupted when a rival first
-  marks a cloud ahead, or gives up on the player's. Nothing interrupts a final glide that's reachable.
+- An order is interrupted by new lift on the way, sinking below 250 m, reaching cloudbase, home coming into
+  or out of reach, and, under `course`, a turnpoint. Reaching cloudbase ends a `climb` or a `circle`.
+  Nothing interrupts a final glide that's reachable.
+- A glide is also interrupted by news of an unfelt cloud. For the player's own, however far off, that's the
+  first rival to fly on past it, or one who leaves it after three circles or fewer. For any other on the
+  panel, it's the first rival to make two circles there.
 - An order that's refused, a page, a guess and a change of speed take no time.
 - A computer pilot never heads for a cloud that it has felt, or stops in a thermal twice.
 - `quit`, or the end of the input, gives up the race. The rivals fly on, and the debrief is printed.
