@@ -158,16 +158,22 @@ pub fn Race.fly_out(edit self) {
 }
 
 // This states the rule about instruments for the prover. Take two races in which the player's
-// glider looks the same after a move, though its height and all that it has felt may differ. The
-// rivals do exactly the same in both.
-pub fn rivals_ignore_instruments(take a: Race, take b: Race, move: Move) -> ProofOnly<Bool> {
+// glider looks the same after a move, though its height, its aim and all that it has felt may
+// differ. The rivals do exactly the same in both.
+pub fn rivals_ignore_instruments(
+  take a: Race,
+  take b: Race,
+  move: Move,
+  aim_a: Cell?,
+  aim_b: Cell?,
+) -> ProofOnly<Bool> {
   proved require identical(a.day, b.day), identical(a.field, b.field)
   require a.player.status is :flying, b.player.status is :flying
 
   claim result
 
-  a.fly(move)
-  b.fly(move)
+  a.fly(move, aim_a)
+  b.fly(move, aim_b)
   proof_only(if lookout.sight(a.player) == lookout.sight(b.player) { identical(a.field, b.field) })
 }
 
