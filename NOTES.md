@@ -1,29 +1,22 @@
 # Notes
 
-## Open questions about the spec
-1. Is rule 5 about still air, or any air? In sinking air, a kilometre costs 72 m at both slow and cruise,
-   because cruise is out of it sooner. That's the only case in which faster doesn't cost more, and it never
-   costs less. It's left so, since the mend is to change a published sink rate or the 1 m/s of sinking
-   air, and either would change every race.
-2. What should the rivals see of a player who has given up? Today the glider stays as it was last seen, so
-   one who quits while circling seems to circle there for good. That sways the rivals, and so the rest of
-   the debrief. The alternative is to show it as landed.
-3. Should `circle 10` be over at cloudbase, with circles still to make? Today it is, so an empty line
-   doesn't carry on with it. The alternative is to interrupt it there, as other news does.
-
 ## Rules that must always hold
 1. My height changes only by the published sink rates and the air that I really flew through. The same
    goes for every rival.
 2. If my final glide is reported as reachable, I get home in still air.
 3. Opponents see where I am and whether I'm circling, and never my instruments.
 4. Nobody knows a thermal's strength until they've been inside it.
-5. Flying faster always costs more height for each kilometre. (But see the open question.)
+5. Flying faster costs more height for each kilometre in still or rising air, and never less in any air.
 6. Nobody finishes without flying the whole course, turnpoints in order.
 7. The debrief shows the real sky beside what each pilot believed before finding out.
 8. `go`, carried on to its end, flies exactly the kilometres listed when I gave the order, unless I land
    or finish first.
 9. If the air on the way neither rises nor sinks, and I keep the speed that the list was worked out for,
    I arrive at the listed height.
+10. Once I've given up, nobody sees me flying or circling, and nobody fakes for my sake.
+11. Giving up changes nothing that happened before it, and takes no height from me.
+12. Every pilot's totals account for their height: 1,000 m, plus "air gave", less "sink took", is where
+    they ended, apart from rounding. Sinking air counts against "air gave".
 
 ## Other rules
 The game's `rules` page gives the sink rates and how the air behaves.
@@ -33,8 +26,13 @@ The game's `rules` page gives the sink rates and how the air behaves.
   worth stopping for.
 - In the debrief, the player's belief is the estimate that the cockpit showed, unless they gave their
   own with `guess`. It's the last estimate while the cloud was unfelt, and just ahead, next door or the
-  one that they were heading for. It's taken as each move begins and when the player gives up. A rival's
-  belief is taken in the same way.
+  one that they were heading for, whichever order sent them there. It's taken as each move begins and
+  when the player gives up. A rival's belief is taken in the same way.
+- A cloud is "just ahead" if it's at most 18 km away, and its detour is at most 6 km and less than that
+  distance. Both figures are those in the list of clouds. It's "next door" if it's 1 km away in any direction.
+- A cloud's story tells of pilots in the order in which they first reached it, on the common clock. In a
+  tie the player comes first, and then the rivals in starting order. A fake shows the figures that the
+  pilot weighed as it began.
 - The debrief says that a pilot "came after" another if they reached a climb of under 1 m/s that they
   were heading for, expecting more than 1 m/s, where the other had circled. Crossing it doesn't count.
 - Pilots start two minutes apart, in the order Ines, Vera, the player, Bruno, Otto. Each is timed from
@@ -50,11 +48,16 @@ The game's `rules` page gives the sink rates and how the air behaves.
 - If an interrupted `go` is for a cloud that's now listed via a later turnpoint, the prompt says "an empty
   line carries on straight to p". An interrupted `direct` always says "carries on to p".
 - An order is interrupted by new lift on the way, sinking below 250 m, reaching cloudbase, home coming into
-  or out of reach, and, under `course`, a turnpoint. Reaching cloudbase ends a `climb` or a `circle`.
-  Nothing interrupts a final glide that's reachable.
+  or out of reach, and, under `course`, a turnpoint. Nothing interrupts a final glide that's reachable.
+- Reaching cloudbase ends a `climb`, and a `circle 10` even with circles still to make. An empty line then
+  has no order to carry on with.
 - A glide is also interrupted by news of an unfelt cloud. For the player's own, however far off, that's the
   first rival to fly on past it, or one who leaves it after three circles or fewer. For any other on the
   panel, it's the first rival to make two circles there.
 - An order that's refused, a page, a guess and a change of speed take no time.
 - A computer pilot never heads for a cloud that it has felt, or stops in a thermal twice.
 - `quit`, or the end of the input, gives up the race. The rivals fly on, and the debrief is printed.
+  From that second they see the player as landed where they are, even at the start. Moves chosen in that
+  second or later allow for it, and earlier ones stand. The player's circles stay counted, as a stay that
+  has ended, and giving up under a cloud without circling says nothing about its climb. The results list
+  the player as "gave up".

@@ -187,8 +187,8 @@ pub fn Glider.fly(edit self, move: Move, sky: Sky) {
   }
 }
 
-// This states the rule about speed for any air, by flying the same kilometre twice. It has one
-// exception, which NOTES.md asks about: slow and cruise cost the same in sinking air.
+// This states the rule about speed for any air, by flying the same kilometre twice. Faster always
+// costs more, except that slow and cruise cost the same in sinking air.
 pub fn faster_ends_lower(
   start: Glider,
   heading: Heading,
