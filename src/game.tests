@@ -609,3 +609,34 @@ test "whichever cloud the player sets out for, the debrief has their last estima
 fn believed_of(report: Str, letter: Str) -> Str {
   row_of(report.cut_text("BELIEF AND TRUTH").1 else panic("it's a debrief"), letter)[2]
 }
+
+// Gives these orders and then gives up. Returns the debrief's lines, with single spaces.
+fn debrief_after(day: Int, lines: [Str]) -> List<Text> {
+  var game = game_after(day, lines)
+  game.reply("quit").lines().map(line => line.words().list().join(" "))
+}
+
+test "the circles of a player who gives up count as a stay that has ended" {
+  (order, row) = each(
+    ("circle 1", "a +3.8 1.0 x1 1.2 1.4 1.6 1.5"),
+    ("circle 3", "a +3.8 1.0 x3 1.8 1.4 2.7 2.4"),
+  )
+  expect debrief_after(3, ["go a", order]).first_where(line => line.starts_with("a +")) == row
+}
+
+test "giving up under a cloud without circling says nothing about its climb" {
+  expect debrief_after(3, ["go a"]).has("a +3.8 1.0 * 0.9 1.4 1.2 0.9")
+}
+
+test "a player who is seen to be down is still listed as having given up, with their own totals" {
+  expect debrief_after(3, ["go a", "circle 1"]).last() == "5 You gave up 75 km out 6 1 124 m 272 m"
+}
+
+test "nobody fakes for a player who gave up at the start, but earlier fakes stand" {
+  lines = debrief_after(1, [])
+  expect lines.any(line => line.starts_with("a -0.3 1.0 0.9 * 0.7 * "))
+  expect not lines.any(line => line.starts_with("Under a,"))
+
+  story = lines.find("Under b, where the climb was -0.8:") else panic("b has a story")
+  expect lines[story + 1].starts_with("Ines FAKED") and lines[story + 4].starts_with("Vera FAKED")
+}
