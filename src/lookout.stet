@@ -55,6 +55,19 @@ pub fn Lookout.last_seen(self, pilot: Pilot) -> Sighting {
   @latest.get(pilot) else sight(Glider.new())
 }
 
+// Returns true if the pilot is seen to be down in this cell, and neither flying nor circling.
+pub spec fn Lookout.shows_landed(self, pilot: Pilot, cell: Cell) -> Bool {
+  seen = @last_seen(pilot)
+  seen.status is :landed and not seen.is_circling and seen.cell == cell
+}
+
+// Returns true if both have the pilot in the same cells, and with the same circles in each.
+pub spec fn Lookout.has_same_circles(self, other: Lookout, pilot: Pilot) -> Bool {
+  every cell: Cell {
+    @circles.get((pilot, cell)) == other.circles.get((pilot, cell))
+  }
+}
+
 pub fn Lookout.has_started(self, pilot: Pilot) -> Bool { @latest.has(pilot) }
 
 pub fn Lookout.has_visited(self, pilot: Pilot, cell: Cell) -> Bool { @circles.has((pilot, cell)) }

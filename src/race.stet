@@ -57,14 +57,25 @@ fn Rival.ticked(self, now: Int, day: Day, seen: Lookout) -> Rival {
 
 // The race without the player's glider, which the rivals' code is never given.
 pub type Field { rivals: List<Rival>, lookout: Lookout = Lookout.new(), now: Int = 0 }
+  claim every rival in @rivals { rival.pilot is not :player }
 
 spec fn Field.flew_through(self, sky: Sky) -> Bool {
   every rival in @rivals { rival.glider.flew_through(sky) }
 }
 
+// Returns true if each rival's flight begins with all the moves that they had made before.
+spec fn Field.carries_on(self, before: Field) -> Bool {
+  @rivals.size == before.rivals.size and every seat, rival in before.rivals {
+    (earlier, log) = (rival.glider.log, @rivals[seat].glider.log)
+    earlier.size <= log.size and log[..earlier.size] == earlier
+  }
+}
+
 fn Field.tick(edit self, day: Day) {
   claim if (old self).flew_through(day.sky) { @flew_through(day.sky) }
   claim @now == old @now + 1 and @rivals.size == (old @rivals).size
+  claim @lookout.last_seen(:player) == (old @lookout).last_seen(:player)
+  claim @lookout.has_same_circles(old @lookout, :player)
 
   // No rival's turn reads or changes another rival.
   claim every seat, rival in old @rivals {
@@ -96,6 +107,9 @@ pub type Race {
 }
   // Everybody flies through the same sky, and feels its true strengths.
   claim @player.flew_through(@day.sky) and @field.flew_through(@day.sky)
+  // The player is seen where they are, and only seems to be in the air if they are.
+  claim @field.lookout.last_seen(:player).cell == @player.cell
+  claim if @field.lookout.last_seen(:player).status is :flying { @player.status is :flying }
 
 pub fn Race.new(take day: Day) -> Race {
   var field = Field { rivals: pilots.rivals().map(pilot => Rival { pilot }) }
@@ -152,6 +166,15 @@ pub fn Race.note_guess(edit self, cloud: Cell, climb: Int) {
 
 // Flies the rivals to the end of their races, once the player's is over.
 pub fn Race.fly_out(edit self) {
+  // Not one more second passes with the player seen in the air.
+  claim before Field.tick(field, _) { field.lookout.last_seen(:player).status is not :flying }
+  claim if @player.status is :flying { @field.lookout.shows_landed(:player, @player.cell) }
+
+  // What has happened stays as it was.
+  claim identical(@player, old @player)
+  claim @field.lookout.has_same_circles((old @field).lookout, :player)
+  claim @field.carries_on(old @field)
+
   // A player who gives up has seen one more panel since their last move began.
   if @player.status is :flying { @note_beliefs() }
   while @field.rivals.any(rival => rival.glider.status is :flying) { @field.tick(@day) }

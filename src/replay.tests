@@ -5,7 +5,7 @@ import ./debrief
 import ./glider { Glider, Move }
 import ./helpers { Stage }
 import ./hex { Cell }
-import ./lookout { Lookout }
+import ./lookout { Lookout, sight_landed }
 import ./pilots { Pilot }
 import ./race { Race }
 import ./sky { Day }
@@ -59,7 +59,8 @@ fn gliders_of(race: Race) -> List<Glider> {
 type Happening = ends(Move) | begins(Move) | gives_up
 data Event { second: Int, pilot: Pilot, what: Happening }
 
-// In any one second, the moves that end are seen before the next ones are chosen.
+// In any one second, the moves that end and a player who gives up are seen before the next moves
+// are chosen.
 fn timeline(race: Race) -> List<Event> {
   var events = List<Event>()
   for seat, flown in gliders_of(race) {
@@ -74,7 +75,7 @@ fn timeline(race: Race) -> List<Event> {
     if flown.status is :flying { events.push(Event { second, pilot, what: :gives_up }) }
   }
 
-  events.sorted_by(event => (event.second, event.what is not :ends(_)))
+  events.sorted_by(event => (event.second, event.what is :begins(_), event.what is :gives_up))
 }
 
 // Shows `observe` each moment at which a pilot looks around, with the stage as it is then.
@@ -87,6 +88,9 @@ fn replay(race: Race, observe: fn(Stage, Event)) {
 
   for event in timeline(race) {
     if event.what is :ends(move) { stage.fly(event.pilot, move) } else { observe(stage, event) }
+    if event.what is :gives_up {
+      stage.lookout.record(:player, sight_landed(stage.view(:player).glider))
+    }
   }
 
   expect stage.gliders == gliders_of(race)

@@ -51,6 +51,9 @@ pub fn decide(view: View, previous: Plan) -> Decision {
   require view.glider.status is :flying
 
   claim if result.plan.cloud() is some(cloud) { not view.glider.felt.has(cloud) }
+  claim if result.plan is :fake {
+    any other in view.others() { could_be_lured(view, other) }
+  }
 
   own = view.glider
   if final_glide_speed(view) is some(speed) {
@@ -178,8 +181,16 @@ fn weigh_fake(view: View) -> Choice? {
   Choice { plan: :fake, value: harm * view.pilot.guile / 100 - cost }
 }
 
+// Returns true if the other pilot is seen in the air, and has yet to find out about this cloud.
+spec fn could_be_lured(view: View, other: Pilot) -> Bool {
+  view.lookout.last_seen(other).status is :flying
+    and not view.lookout.has_visited(other, view.glider.cell)
+}
+
 // Returns the seconds that a fake here can be expected to cost one rival.
 fn harm_to(view: View, other: Pilot) -> Int {
+  claim could_be_lured(view, other) or result == 0
+
   here = view.glider.cell
   seen = view.lookout.last_seen(other)
   route = seen.leg.route(seen.cell, here)
