@@ -12,9 +12,9 @@ fn lure_race(circles: Int) -> Race {
 
 test "the player's fake raises the rivals' hopes, and the debrief says who fell for it" {
   text = report(lure_race(5))
-  expect text.contains("\na        -0.5   1.0 x5   2.2 *    1.7 *    2.3 *    1.4 *\n")
+  expect text.contains("\na        -0.5   1.0 x5   2.2 *    1.5 *    2.0 *    1.3 *\n")
   expect text.contains("Under a, where the climb was -0.5:\n  You made 5 circles from 342 m.\n")
-  expect text.contains("  Bruno came after you, expecting 2.3.\n")
+  expect text.contains("  Bruno came after you, expecting 2.0.\n")
 
   without_fake = report(lure_race(0))
   expect without_fake.contains("\na        -0.5   1.0 *   1.4 *    0.4 *    0.4 *    0.2 *\n")

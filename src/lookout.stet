@@ -50,6 +50,11 @@ pub fn Lookout.record(edit self, pilot: Pilot, sighting: Sighting) {
   @circles.get_or_insert((pilot, sighting.cell), 0) += if sighting.is_circling { 1 } else { 0 }
 }
 
+// No move ends when a pilot gives up, so there's no circle to count.
+pub fn Lookout.record_giving_up(edit self, pilot: Pilot) {
+  @latest[pilot] = Sighting { ..@last_seen(pilot), status: :landed, is_circling: false }
+}
+
 // A pilot who hasn't ended a move yet is still at the start.
 pub fn Lookout.last_seen(self, pilot: Pilot) -> Sighting {
   @latest.get(pilot) else sight(Glider.new())

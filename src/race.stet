@@ -175,8 +175,11 @@ pub fn Race.fly_out(edit self) {
   claim @field.lookout.has_same_circles((old @field).lookout, :player)
   claim @field.carries_on(old @field)
 
-  // A player who gives up has seen one more panel since their last move began.
-  if @player.status is :flying { @note_beliefs() }
+  if @player.status is :flying {
+    @note_beliefs()  // They've seen one more panel since their last move began.
+    @field.lookout.record_giving_up(:player)
+  }
+
   while @field.rivals.any(rival => rival.glider.status is :flying) { @field.tick(@day) }
 }
 

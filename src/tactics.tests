@@ -56,6 +56,16 @@ test "nobody fakes without an audience" {
   expect decide(stage.view(:vera), :glide_on).plan is :scout(_)
 }
 
+test "a pilot stops faking as soon as the last of their audience gives up" {
+  var stage = lure_stage()
+  for other in [Pilot.ines, :bruno, :otto] { stage.go(other, spot(5, 2)) }
+  stage.circle(:vera, 2)
+  expect decide(stage.view(:vera), :fake).plan is :fake
+
+  stage.lookout.record_giving_up(:player)
+  expect decide(stage.view(:vera), :fake).plan is :scout(_)
+}
+
 test "nobody fakes with height that they can't spare" {
   var stage = lure_stage()
   stage.go(:vera, spot(5, 1))
