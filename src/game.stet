@@ -80,6 +80,15 @@ fn Game.obey(edit self, order: Order) -> Text {
       and has_glided(start, @race.player, old @speed)
   }
 
+  // Whichever order sends the player to a cloud, each of its moves has that cloud as its aim.
+  claim before Race.fly(_, _, aim) {
+    match (order, old @interrupted) {
+      (:go(cloud, _), _) | (:fly(:visit(cloud, _), _), _) => aim == cloud
+      (:carry_on, some(:visit(cloud, _))) => aim == cloud
+      else => aim is none
+    }
+  }
+
   // A guess about an unfelt cloud is always taken, and leaves the other guesses alone.
   claim if order is :guess(cloud, climb) and not start.felt.has(cloud) {
     succeeds and @race.player_diary.guesses.get(cloud) == climb

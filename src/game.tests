@@ -108,6 +108,8 @@ test "in still air, the player gets home exactly when the screen says that it's 
   expect is_promised == (96_800 - 2000 * wasted_circles > 20 * speed.loss())
 }
 
+pub fn race_of(game: Game) -> Race { game.race }
+
 fn game_after(day: Int, lines: [Str]) -> Game {
   var game = Game.new(day)
   for line in lines { _ = game.reply(line) }
@@ -573,7 +575,7 @@ test "the player hears that a rival has turned their cloud down, however far off
 }
 
 test "the debrief has what the player expected of a far cloud that they set out for" {
-  var game = game_after(5, ["go k"])
+  var game = game_after(5, [each("go k", "direct k")])
   expect game.prompt().ends_with("carries on to k)") and row_of(game.page(:clouds), "k").has("1.0?")
   expect row_of(game.reply("quit"), "k")[2] == "1.0"
 }
@@ -589,12 +591,13 @@ test "whichever cloud the player sets out for, the debrief has their last estima
   first: FirstStart,
   letter: Letter,
 ) {
+  order = each("go", "direct")
   for km in first..course.length by 20 {
     var game = game_at(seed, km)
     cloud = copy game.race.player_view().chart.clouds[letter]
     if game.race.player.felt.has(cloud.cell) { continue }
 
-    var reply = game.reply("go {cloud.letter}")
+    var reply = game.reply("{order} {cloud.letter}")
     if game.interrupted is not none {
       listed = game.page(:clouds)
       reply = game.reply("quit")

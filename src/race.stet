@@ -141,6 +141,13 @@ pub fn Race.fly(edit self, move: Move, aim: Cell? = none) {
   claim @player.log.size == (old @player).log.size + 1 and @player.log.last()?.move == move
   claim @player_diary.has_no_hindsight(old @player_diary, (old self).player_view(), @player.cell)
 
+  // The belief in the cloud that the player is heading for is on record, however far off it is.
+  claim every cloud in @day.chart.clouds {
+    if aim == cloud.cell and not (old @player).felt.has(cloud.cell) {
+      @player_diary.has_noted((old self).player_view(), cloud.cell) and @player_plan.cloud() == aim
+    }
+  }
+
   @player_plan = match aim {
     some(cloud) if not @player.felt.has(cloud) => tactics.plan_for(@player_view(), cloud)
     else => :glide_on
@@ -174,6 +181,15 @@ pub fn Race.fly_out(edit self) {
   claim identical(@player, old @player)
   claim @field.lookout.has_same_circles((old @field).lookout, :player)
   claim @field.carries_on(old @field)
+
+  // A player who gives up on the way to a cloud has their latest belief in it on record.
+  claim every cloud in @day.chart.clouds {
+    if @player.status is :flying
+        and (old @player_plan).cloud() == cloud.cell
+        and not @player.felt.has(cloud.cell) {
+      @player_diary.has_noted((old self).player_view(), cloud.cell)
+    }
+  }
 
   if @player.status is :flying {
     @note_beliefs()  // They've seen one more panel since their last move began.

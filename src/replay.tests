@@ -2,7 +2,8 @@
 // flies everybody's logged moves again in order of time, and asks each pilot what they think.
 import ./belief { View }
 import ./debrief
-import ./glider { Glider, Move }
+import ./game { Game, race_of }
+import ./glider { Glider, Move, Speed }
 import ./helpers { Stage }
 import ./hex { Cell }
 import ./lookout { Lookout, sight_landed }
@@ -49,6 +50,55 @@ fn play(seed: Int, whims: [Whim], gives_up_at: u8?) -> Played {
 
   race.fly_out()
   Played { race, guesses, aims }
+}
+
+type Typed =
+  | go(CloudNumber, Speed)
+  | direct(CloudNumber, Speed)
+  | empty_line
+  | course
+  | climb
+  | circle
+  | guess(CloudNumber, Climb)
+
+// The player begins with this many sensible orders, so that the drawn ones are given on every leg.
+type LeadIn = Int where 0 <= it <= 50
+
+fn sensible_order(view: View) -> Typed {
+  decision = tactics.decide(view, :glide_on)
+  :glide(_, speed) = decision.move else return :circle
+  number =
+    view.chart.clouds.find_where(cloud => decision.plan.cloud() == cloud.cell) else return :course
+  :go(number, speed)
+}
+
+// The player types each order into a real game, and then quits. The aims come from what was typed.
+fn play_typed(seed: Int, lead_in: LeadIn, orders: [Typed]) -> Played {
+  var game = Game.new(seed), guesses = Map<Cell, Int>(), aims = List<Cell?>()
+  clouds = Day.new(seed).chart.clouds
+  for at in 0..lead_in + orders.size {
+    if game.is_over { break }
+    before = race_of(game)
+    order = if at < lead_in { sensible_order(before.player_view()) } else { orders[at - lead_in] }
+    (line, aim): (Text, Cell?) = match order {
+      :go(n, speed) => ("go {clouds[n].letter} {speed.name}", clouds[n].cell)
+      :direct(n, speed) => ("direct {clouds[n].letter} {speed.name}", clouds[n].cell)
+      :empty_line => ("", aims.last() else none)
+      :course => ("course", none)
+      :climb => ("climb", none)
+      :circle => ("circle 3", none)
+      :guess(n, climb) => {
+        if not before.player.felt.has(clouds[n].cell) { guesses[clouds[n].cell] = climb }
+        ("guess {clouds[n].letter} {units.exact(climb)}", none)
+      }
+    }
+
+    _ = game.reply(line)
+    aims.grow_to(race_of(game).player.log.size, aim)
+  }
+
+  if not game.is_over { _ = game.reply("quit") }
+  Played { race: race_of(game), guesses, aims }
 }
 
 // Returns the gliders in the order of `Pilot.all`.
@@ -157,7 +207,20 @@ test "the debrief has what each pilot believed before finding out, and how far o
   whims: List<Whim>,
   gives_up_at: u8?,
 ) {
-  played = play(seed, whims, gives_up_at)
+  expect_true_beliefs(play(seed, whims, gives_up_at))
+}
+
+test "whichever orders are typed, the debrief has the beliefs and lures of where they led" (
+  seed: Int,
+  lead_in: LeadIn,
+  orders: List<Typed>,
+) {
+  played = play_typed(seed, lead_in, orders)
+  expect_true_beliefs(played)
+  expect_true_lures(played)
+}
+
+fn expect_true_beliefs(played: Played) {
   day = played.race.secrets().day
   beliefs = beliefs_in(played)
   gliders = gliders_of(played.race)
@@ -275,7 +338,10 @@ test "those who came after somebody are just those who headed into a poor cloud 
   seed: Int,
   whims: List<Whim>,
 ) {
-  played = play(seed, whims, none)
+  expect_true_lures(play(seed, whims, none))
+}
+
+fn expect_true_lures(played: Played) {
   thermals = played.race.secrets().day.sky.thermals
   var expected = List<Text>()
   replay_with_aims(played, (view, event, aim) => {
