@@ -643,3 +643,8 @@ test "nobody fakes for a player who gave up at the start, but earlier fakes stan
   story = lines.find("Under b, where the climb was -0.8:") else panic("b has a story")
   expect lines[story + 1].starts_with("Ines FAKED") and lines[story + 4].starts_with("Vera FAKED")
 }
+
+test "sinking air counts against what the air gave" {
+  expect debrief_after(5, [])
+    .any(line => line.contains(" Ines 72:28 ") and line.ends_with(" 4,687 m 5,520 m"))
+}

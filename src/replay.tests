@@ -12,6 +12,7 @@ import ./race { Race }
 import ./sky { Day }
 import ./tactics { Plan }
 import ./units
+import ./final_glide
 
 // Before their move number `at`, the player guesses a cloud's climb or circles for show.
 data Whim { at: u8, act: Act }
@@ -300,6 +301,49 @@ test "the results have everybody's place and result, best first" (
 
     expect rows.any(row => row.starts_with("{place} {Pilot.all[seat].title} {outcome} "))
   }
+}
+
+// The metres of sink in each move, from the rules page.
+fn published_cost(move: Move) -> Int {
+  match move {
+    :glide(_, :slow) => 32
+    :glide(_, :cruise) => 42
+    :glide(_, :fast) => 60
+    :circle => 20
+  }
+}
+
+fn expect_true_totals(race: Race) {
+  rows = lines_after("RESULTS", debrief.report(race).replace(",", ""))
+  for seat, flown in gliders_of(race) {
+    row = rows.first_where(row => row.contains(" {Pilot.all[seat].title} ")) else panic("no row")
+    [some(km), some(circles), some(air_gave), _, some(sink_took), _] =
+      row.words().map(word => word.to_int()).last_items(6) else panic("it ends with four totals")
+
+    expect km == flown.log.count(entry => entry.move is :glide(..))
+    expect circles == flown.log.count(entry => entry.move is :circle)
+    expect sink_took == flown.log.sum(entry => published_cost(entry.move))
+    expect 1000 + air_gave - sink_took == flown.height.floor_div(100)
+  }
+}
+
+test "every pilot's totals count their moves and account for their height" (
+  seed: Int,
+  lead_in: LeadIn,
+  orders: List<Typed>,
+) {
+  expect_true_totals(play_typed(seed, lead_in, orders).race)
+}
+
+test "the totals account for a pilot who met only sinking air, and ended below the ground" {
+  var day = helpers.day_with([])
+  day.sky.sinks.extend(helpers.country)
+  var race = Race.new(day)
+  while race.player.status is :flying { race.fly(final_glide.next_move(race.player, :fast)) }
+  race.fly_out()
+  expect_true_totals(race)
+  expect lines_after("RESULTS", debrief.report(race)).last()
+    == "5 You landed 68 km out 12 0 -288 m 720 m"
 }
 
 test "whoever is said to have come after somebody expected what they really believed" (
