@@ -648,3 +648,19 @@ test "sinking air counts against what the air gave" {
   expect debrief_after(5, [])
     .any(line => line.contains(" Ines 72:28 ") and line.ends_with(" 4,687 m 5,520 m"))
 }
+
+test "stories follow the common clock, and fakes show what was weighed" {
+  lines = debrief_after(5, ["go b", ""])
+  b = lines.find("Under b, where the climb was +0.6:") else panic("b has a story")
+  expect lines[b + 1..b + 7] == [
+    "Ines FAKED a climb, and made 3 circles from 799 m.",
+    "Seconds to gain: faking 67, and then scouting -54.",
+    "Vera came after Ines, expecting 2.0.",
+    "Vera FAKED a climb, and made 3 circles from 799 m.",
+    "Seconds to gain: faking 139, and then scouting -11.",
+    "You came after Ines, expecting 2.6.",
+  ]
+
+  h = lines.find("Under h, where the climb was +0.3:") else panic("h has a story")
+  expect lines[h + 1..h + 5].map(line => line.cut(' ').0) == ["Ines", "Bruno", "Vera", "Otto"]
+}

@@ -9,8 +9,8 @@ import ./hex { Cell }
 import ./lookout { Lookout, sight_landed }
 import ./pilots { Pilot }
 import ./race { Race }
-import ./sky { Day }
-import ./tactics { Plan }
+import ./sky { Cloud, Day }
+import ./tactics { Choice, Plan }
 import ./units
 import ./final_glide
 
@@ -475,6 +475,100 @@ test "a rival is said to have meant it just where somebody came after them, and 
 
   honest = told(" meant it", race).map(line => copy line.cut_text(" meant it").0)
   expect honest == expected.sorted()
+}
+
+// One line of a cloud's story, with the indented line below it if there is one.
+data Mention { cloud: Cloud, pilot: Pilot, text: Text, below: Text? = none }
+
+fn mentions_in(race: Race) -> List<Mention> {
+  var mentions = List<Mention>()
+  clouds = race.secrets().day.chart.clouds
+  for story in debrief.report(race).split_text("\nUnder ").list()[1..] {
+    cloud = clouds.first_where(cloud => cloud.letter == story[..1]) else panic("it names a cloud")
+    for line in story.cut_text("\n\n").0.lines()[1..] {
+      if line.strip_prefix("    ") is some(below) {
+        mentions[mentions.size - 1].below = below
+        continue
+      }
+
+      pilot = Pilot.all.first_where(pilot => line.starts_with("  {pilot.title} "))
+        else panic("it's about a pilot")
+      mentions.push(Mention { cloud, pilot, text: line.trim() })
+    }
+  }
+
+  mentions
+}
+
+test "each story tells of pilots as they first reached the cloud, on the common clock" (
+  seed: Int,
+  whims: List<Whim>,
+  gives_up_at: u8?,
+) {
+  race = play(seed, whims, gives_up_at).race
+  var arrivals = Map<(Pilot, Cell), Int>()
+  replay(race, (stage, event) => {
+    :begins(:glide(heading, speed)) = event.what else return
+    cell = stage.view(event.pilot).glider.cell.step(heading)
+    _ = arrivals.get_or_insert((event.pilot, cell), event.second + speed.seconds)
+  })
+
+  // Ties go by seat, and why a pilot came is told before what they did there.
+  order = mentions_in(race).map(mention => {
+    second = arrivals.get((mention.pilot, mention.cloud.cell)) else panic("they were there")
+    (copy mention.cloud.letter, second, Int(mention.pilot), mention.text.contains(" made "))
+  })
+
+  expect order.is_sorted()
+}
+
+fn reckoning_of(weighed: [Choice]) -> Text {
+  var faking = "", others = List<Text>()
+  for choice in weighed {
+    match choice.plan {
+      :fake => faking = "faking {choice.value}"
+      :follow(_, :player) => others.insert(0, "following you {choice.value}")
+      :follow(_, leader) => others.insert(0, "following {leader.title} {choice.value}")
+      :scout(_) => others.push("scouting {choice.value}")
+      :climb | :glide_on => panic("those aren't weighed")
+    }
+  }
+
+  "Seconds to gain: {faking}, and then {others.join(" or ")}."
+}
+
+test "each fake shows what was weighed as it began, and each stay its circles and height" (
+  seed: Int,
+  whims: List<Whim>,
+  gives_up_at: u8?,
+) {
+  race = play(seed, whims, gives_up_at).race
+  var plans = Pilot.all.map(_ => Plan.glide_on), expected = Map<(Pilot, Cell), Text>()
+  replay(race, (stage, event) => {
+    if event.pilot is :player { return }
+    view = stage.view(event.pilot)
+    decision = tactics.decide(view, plans[Int(event.pilot)])
+    plans[Int(event.pilot)] = decision.plan
+    if decision.plan is :fake {
+      _ = expected.get_or_insert((event.pilot, view.glider.cell), reckoning_of(decision.weighed))
+    }
+  })
+
+  gliders = gliders_of(race)
+  var shown = Map<(Pilot, Cell), Text>()
+  for mention in mentions_in(race) {
+    cell = mention.cloud.cell
+    expect (mention.below is not none) == mention.text.contains(" FAKED ")
+    if mention.below is some(figures) { shown[(mention.pilot, cell)] = figures }
+    if mention.text.cut_text(" made ").1 is some(stay) {
+      circles = gliders[Int(mention.pilot)].log.filter(
+        entry => entry.cell == cell and entry.move is :circle
+      )
+      expect stay == "{circles.size.with_noun("circle")} from {units.metres(circles[0].height)}."
+    }
+  }
+
+  expect shown == expected
 }
 
 fn expect_no_second_stop(race: Race) {
