@@ -664,3 +664,10 @@ test "stories follow the common clock, and fakes show what was weighed" {
   h = lines.find("Under h, where the climb was +0.3:") else panic("h has a story")
   expect lines[h + 1..h + 5].map(line => line.cut(' ').0) == ["Ines", "Bruno", "Vera", "Otto"]
 }
+
+test "circle 10 is over on reaching cloudbase" {
+  var game = game_after(3, ["go a"])
+  expect game.reply("circle 10").contains("== 5:00 | 1,232 m |")
+  expect game.race.player.log.count(entry => entry.move is :circle) == 6
+  expect game.reply("").starts_with("There's no order to carry on with.")
+}
