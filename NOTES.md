@@ -17,6 +17,11 @@
 11. Giving up changes nothing that happened before it, and takes no height from me.
 12. Every pilot's totals account for their height: 1,000 m, plus "air gave", less "sink took", is where
     they ended, apart from rounding. Sinking air counts against "air gave".
+13. In a contest, a pilot's total is the sum of their days' points, and a better result never scores less
+    than a worse one that day.
+14. Every rule of a single race holds on each day of a contest.
+15. No pilot's trust rests on a thermal that they weren't inside.
+16. Without `--contest`, nothing of a contest shows in a game, and `standings` and `next` aren't orders.
 
 ## Other rules
 The game's `rules` page gives the sink rates and how the air behaves.
@@ -31,12 +36,13 @@ The game's `rules` page gives the sink rates and how the air behaves.
 - A cloud is "just ahead" if it's at most 18 km away, and its detour is at most 6 km and less than that
   distance. Both figures are those in the list of clouds. It's "next door" if it's 1 km away in any direction.
 - A cloud's story tells of pilots in the order in which they first reached it, on the common clock. In a
-  tie the player comes first, and then the rivals in starting order. A fake shows the figures that the
-  pilot weighed as it began.
+  tie the player comes first, and then the rivals in that day's starting order. A fake shows the figures
+  that the pilot weighed as it began.
 - The debrief says that a pilot "came after" another if they reached a climb of under 1 m/s that they
   were heading for, expecting more than 1 m/s, where the other had circled. Crossing it doesn't count.
-- Pilots start two minutes apart, in the order Ines, Vera, the player, Bruno, Otto. Each is timed from
-  their own start. Those who don't finish are ranked by the distance left, and equal results share a place.
+- Pilots start two minutes apart, in the order Ines, Vera, the player, Bruno, Otto, except after a
+  contest's first day. Each is timed from their own start. Those who don't finish are ranked by the distance
+  left, and equal results share a place.
 - Distances are counted on a grid of 1 km hexagons. A move is one kilometre or one circle, in the air
   of the cell where it ends, and the others see it once it has ended.
 - Reaching 0 m is a landing, even on the finish line. A climb's last circle may end above cloudbase.
@@ -56,8 +62,24 @@ The game's `rules` page gives the sink rates and how the air behaves.
   panel, it's the first rival to make two circles there.
 - An order that's refused, a page, a guess and a change of speed take no time.
 - A computer pilot never heads for a cloud that it has felt, or stops in a thermal twice.
-- `quit`, or the end of the input, gives up the race. The rivals fly on, and the debrief is printed.
+- In flight, `quit` or the end of the input gives up the race. The rivals fly on, and the debrief is printed.
   From that second they see the player as landed where they are, even at the start. Moves chosen in that
   second or later allow for it, and earlier ones stand. The player's circles stay counted, as a stay that
   has ended, and giving up under a cloud without circling says nothing about its climb. The results list
   the player as "gave up".
+
+### In a contest
+README.md gives the points, the start order, the marks that are carried and how a contest ends.
+- A `--contest` outside 2 to 10, or a last day number above 9223372036854775807, is refused on standard
+  error, with no game and exit code 2. Every contest that starts exits with 0, even if it's cut short.
+- Each day opens with its day number, its place in the contest and its start order.
+- The start order decides when each pilot sets off, and so the order of a story's lines. The panel, the list
+  of clouds and the rest of the debrief name the pilots in the same order every day.
+- A mark is two or more circles in one thermal, and it's poor if the climb is under 1 m/s. It counts even if
+  it was made after the counting pilot had left, landed or given up.
+- The panel shows a rival's marks while they're at the start or flying, and not once they're down.
+- Speed, guesses and any interrupted order begin afresh each day.
+- The standings list equal totals in the order in which they would start.
+- In flight, `standings` repeats what followed the last debrief, so its start order and marks are today's.
+  It takes no time and keeps an interrupted order, as a refused `next` does.
+- The end of the input in flight prints the debrief and standings that `quit` would, and then ends the contest.
