@@ -11,14 +11,21 @@ import ./sky { Cloud, Day }
 import ./units
 import ./tactics
 
-data Flight { pilot: Pilot, glider: Glider, diary: Diary }
+data Flight { pilot: Pilot, start: Int, glider: Glider, diary: Diary }
 
 pub fn report(race: Race) -> Text {
   secrets = race.secrets()
   day = secrets.day
-  player = Flight { pilot: :player, glider: race.player, diary: race.player_diary }
+  player = Flight {
+    pilot: :player,
+    start: race.order.start_of(:player),
+    glider: race.player,
+    diary: race.player_diary,
+  }
+
   rivals = secrets.rivals.map(rival => Flight {
     pilot: rival.pilot,
+    start: rival.start,
     glider: rival.glider,
     diary: rival.diary,
   })
@@ -89,7 +96,7 @@ fn lure_story(day: Day, flights: [Flight], cloud: Cloud) -> Text? {
 
   visitors = flights.filter(flight => flight.glider.felt.has(cloud.cell))
   var lines = List<Text>()
-  for flight in visitors.sorted_by(flight => arrival_time(flight, cloud.cell)) {
+  for flight in visitors.sorted_by(flight => arrival_rank(flight, cloud.cell)) {
     if lured_by(flight, cloud.cell) is some((leader, expected)) {
       lines.push(
         "{flight.pilot.title} came after {name_of(leader)}, expecting {units.rate(expected)}."
@@ -106,10 +113,13 @@ fn lure_story(day: Day, flights: [Flight], cloud: Cloud) -> Text? {
   "Under {cloud.letter}, where the climb was {units.signed_rate(truth)}:\n  {lines.join("\n  ")}"
 }
 
-fn arrival_time(flight: Flight, cloud: Cell) -> Int {
+// Visitors are ranked by the common clock. In a tie it's the player, and then whoever started
+// first.
+fn arrival_rank(flight: Flight, cloud: Cell) -> (Int, Bool, Int) {
   log = flight.glider.log
   arrival = log.find_where(entry => entry.cell == cloud) else panic("a thermal is felt from inside")
-  flight.pilot.start + log[..=arrival].sum(entry => entry.move.seconds())
+  second = flight.start + log[..=arrival].sum(entry => entry.move.seconds())
+  (second, flight.pilot is not :player, flight.start)
 }
 
 // Returns the rival whose circling raised this pilot's hopes of a cloud that they then flew to.

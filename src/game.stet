@@ -8,6 +8,7 @@ import ./hex { Cell }
 import ./maps
 import ./orders { Order, Page, Refusal, Task }
 import ./pages
+import ./pilots { StartOrder }
 import ./race { Race }
 import ./sky { Day }
 import ./units
@@ -19,7 +20,9 @@ pub type Game {
   pub readonly is_over: Bool = false,
 }
 
-pub fn Game.new(seed: Int) -> Game { Game { race: Race.new(Day.new(seed)) } }
+pub fn Game.new(seed: Int, take order: StartOrder = StartOrder.usual()) -> Game {
+  Game { race: Race.new(Day.new(seed), order) }
+}
 
 pub fn Game.opening(self) -> Text {
   claim Race.secrets never called

@@ -3,7 +3,7 @@ import ./belief { View }
 import ./glider { Glider, Move }
 import ./hex { Cell }
 import ./lookout { Lookout }
-import ./pilots { Pilot }
+import ./pilots { Pilot, StartOrder }
 import ./sky { Chart, Cloud, Day, Lift, Sky }
 
 // Returns the cell that's `km` along the first leg, and `aside` km to the east of it.
@@ -45,6 +45,14 @@ fn cells_of_country() -> List<Cell> {
   }
 
   cells
+}
+
+// How a day begins. With no totals, it's a single race.
+pub data Morning { seed: Int, totals: List<(Pilot, u8)> = [] }
+
+pub fn Morning.order(self) -> StartOrder {
+  totals = Map.of_pairs(@totals)
+  StartOrder.usual().ranked_by(pilot => totals.get(pilot) else 0)
 }
 
 pub data Stage { day: Day, gliders: List<Glider>, lookout: Lookout }

@@ -7,24 +7,24 @@ import ./diary { Diary }
 import ./glider { Glider, Move }
 import ./hex { Cell }
 import ./lookout { Lookout, Sighting }
-import ./pilots { Pilot }
+import ./pilots { Pilot, StartOrder }
 import ./sky { Day, Sky }
 import ./tactics { Decision, Plan }
 
 pub data Rival {
   pilot: Pilot,
+  start: Int,  // the second at which they set off
   glider: Glider = Glider.new(),
   plan: Plan = :glide_on,
   diary: Diary = Diary.new(),
 }
 
 // Returns the second at which the rival's latest move ends, or at which they start.
-pub fn Rival.due(self) -> Int { @pilot.start + @glider.clock }
+pub fn Rival.due(self) -> Int { @start + @glider.clock }
 
 // Chooses and flies the rival's next move, if it's time for one.
 fn Rival.tick(edit self, now: Int, day: Day, seen: Lookout) {
-  spec has_turn =
-    (old @glider).status is :flying and (old @pilot).start + (old @glider).clock == now
+  spec has_turn = (old @glider).status is :flying and old @start + (old @glider).clock == now
   claim if has_turn {
     @glider.log.size == (old @glider).log.size + 1
   } else {
@@ -58,6 +58,10 @@ fn Rival.ticked(self, now: Int, day: Day, seen: Lookout) -> Rival {
 // The race without the player's glider, which the rivals' code is never given.
 pub type Field { rivals: List<Rival>, lookout: Lookout = Lookout.new(), now: Int = 0 }
   claim every rival in @rivals { rival.pilot is not :player }
+
+fn Field.new(order: StartOrder) -> Field {
+  Field { rivals: pilots.rivals().map(pilot => Rival { pilot, start: order.start_of(pilot) }) }
+}
 
 spec fn Field.flew_through(self, sky: Sky) -> Bool {
   every rival in @rivals { rival.glider.flew_through(sky) }
@@ -100,6 +104,7 @@ fn Field.watch_player(edit self, day: Day, seconds: Int, sighting: Sighting) {
 // The private fields hold what the player mustn't be shown in flight.
 pub type Race {
   day: Day,
+  pub readonly order: StartOrder,
   pub readonly player: Glider,
   pub readonly player_diary: Diary = Diary.new(),
   player_plan: Plan = :glide_on,  // what the player's latest move was for, as a rival would put it
@@ -111,10 +116,10 @@ pub type Race {
   claim @field.lookout.last_seen(:player).cell == @player.cell
   claim if @field.lookout.last_seen(:player).status is :flying { @player.status is :flying }
 
-pub fn Race.new(take day: Day) -> Race {
-  var field = Field { rivals: pilots.rivals().map(pilot => Rival { pilot }) }
-  for _ in 0..Pilot.player.start { field.tick(day) }
-  Race { day, player: Glider.new(), field }
+pub fn Race.new(take day: Day, take order: StartOrder = StartOrder.usual()) -> Race {
+  var field = Field.new(order)
+  for _ in 0..order.start_of(:player) { field.tick(day) }
+  Race { day, order, player: Glider.new(), field }
 }
 
 pub fn Race.player_view(self) -> View {

@@ -1,4 +1,4 @@
-import ./helpers { day_with, opposite_day, spot }
+import ./helpers { Morning, day_with, opposite_day, spot }
 
 // Flies the player's glider by the rivals' own tactics.
 fn whole_race(seed: Int) -> Race {
@@ -49,8 +49,15 @@ test "two rivals are already on course when the player starts" {
   expect away == [:ines, :vera]
 }
 
+test "in any start order, just those who start before the player are on course" (morning: Morning) {
+  order = morning.order().pilots
+  seen = Race.new(Day.new(morning.seed), morning.order()).field.lookout
+  away = order.filter(pilot => seen.has_started(pilot))
+  expect order[..away.size] == away and order[away.size] == :player
+}
+
 test "a rival's move isn't seen until it ends" {
-  var field = Field { rivals: [Rival { pilot: :ines }] }
+  var field = Field { rivals: [Rival { pilot: :ines, start: 0 }] }
   day = day_with([(spot(4), 400)])
   for _ in 0..29 { field.tick(day) }
   expect field.lookout.last_seen(:ines).cell == spot(0)
@@ -69,7 +76,7 @@ test "no rival acts on a thermal's strength before feeling it, even while others
   day.sky.thermals[cloud] = 400
 
   // Until the two fields look different, only a rival who has been inside can act differently.
-  var a = Field { rivals: pilots.rivals().map(pilot => Rival { pilot }) }
+  var a = Field.new(StartOrder.usual())
   var b = copy a
   while a.lookout == b.lookout and a.rivals.any(rival => rival.glider.status is :flying) {
     for _ in 0..10 {
@@ -94,11 +101,11 @@ test "each of a rival's choices is the same if all unfelt air is the opposite, a
   seat: Seat,
 ) {
   day = Day.new(seed)
-  var field = Field { rivals: pilots.rivals().map(pilot => Rival { pilot }) }
+  var field = Field.new(StartOrder.usual())
   while field.rivals[seat].glider.status is :flying {
     while field.rivals[seat].due() != field.now { field.tick(day) }
 
-    var other = Field { ..field, rivals: pilots.rivals().map(pilot => Rival { pilot }) }
+    var other = Field { ..field, rivals: Field.new(StartOrder.usual()).rivals }
     other.rivals[seat] = field.rivals[seat]
     other.tick(opposite_day(day, [field.rivals[seat].glider]))
     field.tick(day)

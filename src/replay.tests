@@ -4,7 +4,7 @@ import ./belief { View }
 import ./debrief
 import ./game { Game, race_of }
 import ./glider { Glider, Move, Speed }
-import ./helpers { Stage }
+import ./helpers { Morning, Stage }
 import ./hex { Cell }
 import ./lookout { Lookout, sight_landed }
 import ./pilots { Pilot }
@@ -24,8 +24,9 @@ type Climb = Int where -100 <= it <= 500
 data Played { race: Race, guesses: Map<Cell, Int>, aims: List<Cell?> }
 
 // The player flies as a computer pilot would, apart from their whims.
-fn play(seed: Int, whims: [Whim], gives_up_at: u8?) -> Played {
-  var race = Race.new(Day.new(seed)), guesses = Map<Cell, Int>(), plan: Plan = :glide_on
+fn play(morning: Morning, whims: [Whim], gives_up_at: u8?) -> Played {
+  var race = Race.new(Day.new(morning.seed), morning.order())
+  var guesses = Map<Cell, Int>(), plan: Plan = :glide_on
   var aims = List<Cell?>()
   while race.player.status is :flying {
     moves = race.player.log.size
@@ -74,9 +75,11 @@ fn sensible_order(view: View) -> Typed {
 }
 
 // The player types each order into a real game, and then quits. The aims come from what was typed.
-fn play_typed(seed: Int, lead_in: LeadIn, orders: [Typed]) -> Played {
-  var game = Game.new(seed), guesses = Map<Cell, Int>(), aims = List<Cell?>()
-  clouds = Day.new(seed).chart.clouds
+fn play_typed(morning: Morning, lead_in: LeadIn, orders: [Typed]) -> Played {
+  var game = Game.new(morning.seed, morning.order())
+  var guesses = Map<Cell, Int>()
+  var aims = List<Cell?>()
+  clouds = Day.new(morning.seed).chart.clouds
   for at in 0..lead_in + orders.size {
     if game.is_over { break }
     before = race_of(game)
@@ -107,6 +110,10 @@ fn gliders_of(race: Race) -> List<Glider> {
   [copy race.player] + race.secrets().rivals.map(rival => copy rival.glider)
 }
 
+fn starters_before(pilot: Pilot, race: Race) -> Int {
+  race.order.pilots.find(pilot) else panic("everybody starts")
+}
+
 type Happening = ends(Move) | begins(Move) | gives_up
 data Event { second: Int, pilot: Pilot, what: Happening }
 
@@ -116,7 +123,7 @@ fn timeline(race: Race) -> List<Event> {
   var events = List<Event>()
   for seat, flown in gliders_of(race) {
     pilot = Pilot.all[seat]
-    var second = pilot.start
+    var second = 120 * starters_before(pilot, race)
     for entry in flown.log {
       events.push(Event { second, pilot, what: :begins(entry.move) })
       second += entry.move.seconds()
@@ -148,12 +155,12 @@ fn replay(race: Race, observe: fn(Stage, Event)) {
 }
 
 test "every rival's every move follows from their own glider and the moves that had ended" (
-  seed: Int,
+  morning: Morning,
   whims: List<Whim>,
   gives_up_at: u8?,
 ) {
   var plans = Pilot.all.map(_ => Plan.glide_on)
-  replay(play(seed, whims, gives_up_at).race, (stage, event) => {
+  replay(play(morning, whims, gives_up_at).race, (stage, event) => {
     if event.pilot is :player { return }
     decision = tactics.decide(stage.view(event.pilot), plans[Int(event.pilot)])
     plans[Int(event.pilot)] = decision.plan
@@ -204,19 +211,19 @@ fn lines_after(heading: Str, report: Str) -> List<Text> {
 }
 
 test "the debrief has what each pilot believed before finding out, and how far off that was" (
-  seed: Int,
+  morning: Morning,
   whims: List<Whim>,
   gives_up_at: u8?,
 ) {
-  expect_true_beliefs(play(seed, whims, gives_up_at))
+  expect_true_beliefs(play(morning, whims, gives_up_at))
 }
 
 test "whichever orders are typed, the debrief has the beliefs and lures of where they led" (
-  seed: Int,
+  morning: Morning,
   lead_in: LeadIn,
   orders: List<Typed>,
 ) {
-  played = play_typed(seed, lead_in, orders)
+  played = play_typed(morning, lead_in, orders)
   expect_true_beliefs(played)
   expect_true_lures(played)
 }
@@ -252,8 +259,8 @@ fn expect_true_beliefs(played: Played) {
   expect lines_after("never gave it a thought", debrief.report(played.race))[..28] == expected
 }
 
-test "the debrief's map has the real air in every cell" (seed: Int) {
-  race = play(seed, [], 0).race
+test "the debrief's map has the real air in every cell" (morning: Morning) {
+  race = play(morning, [], 0).race
   day = race.secrets().day
   lines = debrief.report(race).lines()
 
@@ -283,11 +290,11 @@ fn beats(a: Glider, b: Glider) -> Bool {
 }
 
 test "the results have everybody's place and result, best first" (
-  seed: Int,
+  morning: Morning,
   whims: List<Whim>,
   gives_up_at: u8?,
 ) {
-  race = play(seed, whims, gives_up_at).race
+  race = play(morning, whims, gives_up_at).race
   gliders = gliders_of(race)
   rows = lines_after("RESULTS", debrief.report(race))[1..]
   expect rows.size == 5 and rows.map(row => row[0]).is_sorted()
@@ -328,11 +335,11 @@ fn expect_true_totals(race: Race) {
 }
 
 test "every pilot's totals count their moves and account for their height" (
-  seed: Int,
+  morning: Morning,
   lead_in: LeadIn,
   orders: List<Typed>,
 ) {
-  expect_true_totals(play_typed(seed, lead_in, orders).race)
+  expect_true_totals(play_typed(morning, lead_in, orders).race)
 }
 
 test "the totals account for a pilot who met only sinking air, and ended below the ground" {
@@ -347,10 +354,10 @@ test "the totals account for a pilot who met only sinking air, and ended below t
 }
 
 test "whoever is said to have come after somebody expected what they really believed" (
-  seed: Int,
+  morning: Morning,
   whims: List<Whim>,
 ) {
-  played = play(seed, whims, none)
+  played = play(morning, whims, none)
   beliefs = beliefs_in(played)
   clouds = played.race.secrets().day.chart.clouds
   var cloud: Cell? = none
@@ -379,10 +386,10 @@ fn told(phrase: Str, race: Race) -> List<Text> {
 }
 
 test "those who came after somebody are just those who headed into a poor cloud on their word" (
-  seed: Int,
+  morning: Morning,
   whims: List<Whim>,
 ) {
-  expect_true_lures(play(seed, whims, none))
+  expect_true_lures(play(morning, whims, none))
 }
 
 fn expect_true_lures(played: Played) {
@@ -421,10 +428,10 @@ fn plans_in(race: Race) -> Map<Pilot, List<Plan>> {
 }
 
 test "the debrief owns up to every fake and no other, and counts each rival's habits" (
-  seed: Int,
+  morning: Morning,
   whims: List<Whim>,
 ) {
-  race = play(seed, whims, none).race
+  race = play(morning, whims, none).race
   chart = race.secrets().day.chart
   var fakes = List<Text>(), habits = List<Text>()
   for pilot, plans in plans_in(race) {
@@ -456,10 +463,10 @@ test "the debrief owns up to every fake and no other, and counts each rival's ha
 }
 
 test "a rival is said to have meant it just where somebody came after them, and they didn't fake" (
-  seed: Int,
+  morning: Morning,
   whims: List<Whim>,
 ) {
-  race = play(seed, whims, none).race
+  race = play(morning, whims, none).race
   (lures, fakes) = (told(" came after ", race), told(" FAKED ", race))
   var expected = List<Text>()
   for cloud in race.secrets().day.chart.clouds {
@@ -501,11 +508,11 @@ fn mentions_in(race: Race) -> List<Mention> {
 }
 
 test "each story tells of pilots as they first reached the cloud, on the common clock" (
-  seed: Int,
+  morning: Morning,
   whims: List<Whim>,
   gives_up_at: u8?,
 ) {
-  race = play(seed, whims, gives_up_at).race
+  race = play(morning, whims, gives_up_at).race
   var arrivals = Map<(Pilot, Cell), Int>()
   replay(race, (stage, event) => {
     :begins(:glide(heading, speed)) = event.what else return
@@ -513,10 +520,11 @@ test "each story tells of pilots as they first reached the cloud, on the common 
     _ = arrivals.get_or_insert((event.pilot, cell), event.second + speed.seconds)
   })
 
-  // Ties go by seat, and why a pilot came is told before what they did there.
+  // Ties go to the player and then by start order. Why a pilot came is told before what they did.
   order = mentions_in(race).map(mention => {
     second = arrivals.get((mention.pilot, mention.cloud.cell)) else panic("they were there")
-    (copy mention.cloud.letter, second, Int(mention.pilot), mention.text.contains(" made "))
+    tie = if mention.pilot is :player { -1 } else { starters_before(mention.pilot, race) }
+    (copy mention.cloud.letter, second, tie, mention.text.contains(" made "))
   })
 
   expect order.is_sorted()
@@ -538,11 +546,11 @@ fn reckoning_of(weighed: [Choice]) -> Text {
 }
 
 test "each fake shows what was weighed as it began, and each stay its circles and height" (
-  seed: Int,
+  morning: Morning,
   whims: List<Whim>,
   gives_up_at: u8?,
 ) {
-  race = play(seed, whims, gives_up_at).race
+  race = play(morning, whims, gives_up_at).race
   var plans = Pilot.all.map(_ => Plan.glide_on), expected = Map<(Pilot, Cell), Text>()
   replay(race, (stage, event) => {
     if event.pilot is :player { return }
@@ -579,11 +587,12 @@ fn expect_no_second_stop(race: Race) {
   }
 }
 
-test "no rival stops in a thermal twice" (seed: Int, whims: List<Whim>) {
-  expect_no_second_stop(play(seed, whims, none).race)
+test "no rival stops in a thermal twice" (morning: Morning, whims: List<Whim>) {
+  expect_no_second_stop(play(morning, whims, none).race)
 }
 
 // These were the only days below 100,000 on which a search found it.
 test "a rival who comes back through a thermal doesn't stop again to fake" {
-  expect_no_second_stop(play(each(16_443, 18_377, 46_549, 83_921, 90_237), [], 0).race)
+  seed = each(16_443, 18_377, 46_549, 83_921, 90_237)
+  expect_no_second_stop(play(Morning { seed }, [], 0).race)
 }
