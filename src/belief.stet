@@ -3,7 +3,7 @@
 import random
 import ./glider { Glider }
 import ./hex { Cell }
-import ./lookout { Lookout, Sign }
+import ./lookout { Lookout, Record, Sign }
 import ./pilots { Pilot }
 import ./sky { Chart }
 
@@ -69,11 +69,8 @@ fn suggested_climb(sign: Sign) -> Int {
   }
 }
 
-// How often a rival's circling has turned out to mean a good climb, and how often a poor one.
-pub data Record { good: Int = 0, poor: Int = 0 }
-
 // Only the thermals that this pilot has been inside count, since they can't check the rest.
-pub fn View.record_of(self, other: Pilot) -> Record {
+pub fn View.found_today(self, other: Pilot) -> Record {
   var record = Record {}
   for cell, lift in @glider.felt {
     sign = @lookout.sign(other, cell) else continue
@@ -82,6 +79,11 @@ pub fn View.record_of(self, other: Pilot) -> Record {
   }
 
   record
+}
+
+pub fn View.record_of(self, other: Pilot) -> Record {
+  (carried, today) = (@lookout.carried.found_by(@pilot, other), @found_today(other))
+  Record { good: carried.good + today.good, poor: carried.poor + today.poor }
 }
 
 // Trust is lost much faster than it's won.

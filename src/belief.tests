@@ -1,4 +1,4 @@
-import ./helpers { Stage, spot }
+import ./helpers { Find, Stage, spot }
 import ./sky { Lift }
 
 test "circling looks the same from afar, whatever the thermal's strength" (lift: Lift) {
@@ -36,4 +36,22 @@ test "a pilot who is caught circling in a poor climb is believed less by those w
   expect stage.view(:player).record_of(:vera) == Record { poor: 1 }
   expect stage.view(:player).belief(spot(6)).climb == 168
   expect stage.view(:bruno).record_of(:vera) == Record {}
+}
+
+test "yesterday's marks are added to today's, for the pilot who found them and nobody else" {
+  carried = [Find { finder: :player, marker: :vera, good: 2, poor: 1 }]
+  var stage = Stage.new([(spot(2), 50), (spot(6), 400)], carried)
+  for km in [2, 6] {
+    stage.go(:vera, spot(km))
+    stage.circle(:vera, 3)
+  }
+
+  expect stage.view(:player).belief(spot(6)).climb == 206
+  expect stage.view(:bruno).record_of(:vera) == Record {}
+  expect stage.view(:vera).record_of(:player) == Record {}
+
+  stage.go(:player, spot(2))
+  expect stage.view(:player).found_today(:vera) == Record { poor: 1 }
+  expect stage.view(:player).record_of(:vera) == Record { good: 2, poor: 2 }
+  expect stage.view(:player).belief(spot(6)).climb == 173
 }

@@ -51,7 +51,7 @@ fn report_text(report: Report) -> Text {
 
 fn whereabouts(view: View, other: Pilot) -> Text {
   seen = view.lookout.last_seen(other)
-  if not view.lookout.has_started(other) { return "at the start" }
+  if not view.lookout.has_started(other) { return "at the start{reputation(view, other)}" }
   if seen.status is :finished { return "finished" }
   if seen.status is :landed { return "landed out, {seen.to_go()} km from the finish" }
 

@@ -1,4 +1,4 @@
-import ./helpers { Stage, spot }
+import ./helpers { Find, Stage, spot }
 import ./hex { Cell }
 import ./sky { Lift }
 
@@ -60,4 +60,21 @@ test "a crowded cloud takes two rows" {
     a       3      +0   904 m   3.1?  Ines CIRCLING x2, Vera CIRCLING x2
                                       Bruno CIRCLING x2, Otto CIRCLING x2
     """
+}
+
+test "the panel shows the player's marks from yesterday, even for a rival at the start" {
+  carried = [
+    Find { finder: :player, marker: :ines, poor: 1 },
+    Find { finder: :player, marker: :otto, good: 4 },
+    Find { finder: :vera, marker: :bruno, good: 2 },
+  ]
+  var stage = Stage.new([], carried)
+  stage.go(:ines, spot(2))
+
+  expect panel(stage.view(:player), :cruise).lines()[2..6] == [
+    "  Ines  2 km ahead, gliding (has marked 0 good, 1 poor)",
+    "  Vera  at the start",
+    "  Bruno at the start",
+    "  Otto  at the start (has marked 4 good, 0 poor)",
+  ]
 }

@@ -5,6 +5,7 @@ import ./final_glide { bears_out }
 import ./flight { can_follow, has_glided, km_left }
 import ./glider { Glider, Speed }
 import ./hex { Cell }
+import ./lookout { Marks }
 import ./maps
 import ./orders { Order, Page, Refusal, Task }
 import ./pages
@@ -20,8 +21,12 @@ pub type Game {
   pub readonly is_over: Bool = false,
 }
 
-pub fn Game.new(seed: Int, take order: StartOrder = StartOrder.usual()) -> Game {
-  Game { race: Race.new(Day.new(seed), order) }
+pub fn Game.new(
+  seed: Int,
+  take order: StartOrder = StartOrder.usual(),
+  take carried: Marks = Marks {},
+) -> Game {
+  Game { race: Race.new(Day.new(seed), order, carried) }
 }
 
 pub fn Game.opening(self) -> Text {

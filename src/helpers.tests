@@ -2,7 +2,7 @@
 import ./belief { View }
 import ./glider { Glider, Move }
 import ./hex { Cell }
-import ./lookout { Lookout }
+import ./lookout { Lookout, Marks, Record }
 import ./pilots { Pilot, StartOrder }
 import ./sky { Chart, Cloud, Day, Lift, Sky }
 
@@ -47,8 +47,21 @@ fn cells_of_country() -> List<Cell> {
   cells
 }
 
-// How a day begins. With no totals, it's a single race.
-pub data Morning { seed: Int, totals: List<(Pilot, u8)> = [] }
+// How a day begins. With no totals or finds, it's a single race.
+pub data Morning { seed: Int, totals: List<(Pilot, u8)> = [], finds: List<Find> = [] }
+
+// A day has 10 good climbs and 16 poor ones.
+pub data Find { finder: Pilot, marker: Pilot, good: GoodMarks = 0, poor: PoorMarks = 0 }
+pub type GoodMarks = Int where 0 <= it <= 10
+pub type PoorMarks = Int where 0 <= it <= 16
+
+pub fn marks_of(finds: [Find]) -> Marks {
+  records = Map.of(finds, find => {
+    ((find.finder, find.marker), Record { good: find.good, poor: find.poor })
+  })
+
+  Marks { records }
+}
 
 pub fn Morning.order(self) -> StartOrder {
   totals = Map.of_pairs(@totals)
@@ -57,11 +70,11 @@ pub fn Morning.order(self) -> StartOrder {
 
 pub data Stage { day: Day, gliders: List<Glider>, lookout: Lookout }
 
-pub fn Stage.new(thermals: [(Cell, Lift)]) -> Stage {
+pub fn Stage.new(thermals: [(Cell, Lift)], carried: [Find] = []) -> Stage {
   Stage {
     day: day_with(thermals),
     gliders: Pilot.all.map(_ => Glider.new()),
-    lookout: Lookout.new(),
+    lookout: Lookout.new(marks_of(carried)),
   }
 }
 

@@ -31,12 +31,24 @@ pub proof fn instruments_are_hidden(a: Glider, b: Glider) {
   claim sight(a) == sight(b)
 }
 
+// How often a pilot's circling has turned out to mean a good climb, and how often a poor one.
+pub data Record { good: Int = 0, poor: Int = 0 }
+
+// What each pilot found of each other's marks in one day. A key is the finder and then the marker.
+// It's no secret afterwards, since that day's debrief shows who was inside which thermal.
+pub data Marks { records: Map<(Pilot, Pilot), Record> = Map() }
+
+pub fn Marks.found_by(self, finder: Pilot, marker: Pilot) -> Record {
+  @records.get((finder, marker)) else Record {}
+}
+
 pub type Lookout {
+  pub readonly carried: Marks,  // from the day before, in a contest
   latest: Map<Pilot, Sighting> = Map(),
   circles: Map<(Pilot, Cell), Int> = Map(),  // 0 means that the pilot only flew through
 }
 
-pub fn Lookout.new() -> Lookout { Lookout {} }
+pub fn Lookout.new(take carried: Marks = Marks {}) -> Lookout { Lookout { carried } }
 
 // Call this once as each move ends.
 pub fn Lookout.record(edit self, pilot: Pilot, sighting: Sighting) {

@@ -6,7 +6,7 @@ import ./belief { View }
 import ./diary { Diary }
 import ./glider { Glider, Move }
 import ./hex { Cell }
-import ./lookout { Lookout, Sighting }
+import ./lookout { Lookout, Marks, Sighting }
 import ./pilots { Pilot, StartOrder }
 import ./sky { Day, Sky }
 import ./tactics { Decision, Plan }
@@ -56,11 +56,12 @@ fn Rival.ticked(self, now: Int, day: Day, seen: Lookout) -> Rival {
 }
 
 // The race without the player's glider, which the rivals' code is never given.
-pub type Field { rivals: List<Rival>, lookout: Lookout = Lookout.new(), now: Int = 0 }
+pub type Field { rivals: List<Rival>, lookout: Lookout, now: Int = 0 }
   claim every rival in @rivals { rival.pilot is not :player }
 
-fn Field.new(order: StartOrder) -> Field {
-  Field { rivals: pilots.rivals().map(pilot => Rival { pilot, start: order.start_of(pilot) }) }
+fn Field.new(order: StartOrder, take carried: Marks = Marks {}) -> Field {
+  rivals = pilots.rivals().map(pilot => Rival { pilot, start: order.start_of(pilot) })
+  Field { rivals, lookout: Lookout.new(carried) }
 }
 
 spec fn Field.flew_through(self, sky: Sky) -> Bool {
@@ -116,8 +117,12 @@ pub type Race {
   claim @field.lookout.last_seen(:player).cell == @player.cell
   claim if @field.lookout.last_seen(:player).status is :flying { @player.status is :flying }
 
-pub fn Race.new(take day: Day, take order: StartOrder = StartOrder.usual()) -> Race {
-  var field = Field.new(order)
+pub fn Race.new(
+  take day: Day,
+  take order: StartOrder = StartOrder.usual(),
+  take carried: Marks = Marks {},
+) -> Race {
+  var field = Field.new(order, carried)
   for _ in 0..order.start_of(:player) { field.tick(day) }
   Race { day, order, player: Glider.new(), field }
 }

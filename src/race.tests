@@ -57,7 +57,7 @@ test "in any start order, just those who start before the player are on course" 
 }
 
 test "a rival's move isn't seen until it ends" {
-  var field = Field { rivals: [Rival { pilot: :ines, start: 0 }] }
+  var field = Field { rivals: [Rival { pilot: :ines, start: 0 }], lookout: Lookout.new() }
   day = day_with([(spot(4), 400)])
   for _ in 0..29 { field.tick(day) }
   expect field.lookout.last_seen(:ines).cell == spot(0)

@@ -4,7 +4,7 @@ import ./belief { View }
 import ./debrief
 import ./game { Game, race_of }
 import ./glider { Glider, Move, Speed }
-import ./helpers { Morning, Stage }
+import ./helpers { Morning, Stage, marks_of }
 import ./hex { Cell }
 import ./lookout { Lookout, sight_landed }
 import ./pilots { Pilot }
@@ -25,7 +25,7 @@ data Played { race: Race, guesses: Map<Cell, Int>, aims: List<Cell?> }
 
 // The player flies as a computer pilot would, apart from their whims.
 fn play(morning: Morning, whims: [Whim], gives_up_at: u8?) -> Played {
-  var race = Race.new(Day.new(morning.seed), morning.order())
+  var race = Race.new(Day.new(morning.seed), morning.order(), marks_of(morning.finds))
   var guesses = Map<Cell, Int>(), plan: Plan = :glide_on
   var aims = List<Cell?>()
   while race.player.status is :flying {
@@ -76,7 +76,7 @@ fn sensible_order(view: View) -> Typed {
 
 // The player types each order into a real game, and then quits. The aims come from what was typed.
 fn play_typed(morning: Morning, lead_in: LeadIn, orders: [Typed]) -> Played {
-  var game = Game.new(morning.seed, morning.order())
+  var game = Game.new(morning.seed, morning.order(), marks_of(morning.finds))
   var guesses = Map<Cell, Int>()
   var aims = List<Cell?>()
   clouds = Day.new(morning.seed).chart.clouds
@@ -141,7 +141,7 @@ fn replay(race: Race, observe: fn(Stage, Event)) {
   var stage = Stage {
     day: race.secrets().day,
     gliders: Pilot.all.map(_ => Glider.new()),
-    lookout: Lookout.new(),
+    lookout: Lookout.new(race.player_view().lookout.carried),
   }
 
   for event in timeline(race) {

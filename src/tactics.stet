@@ -205,8 +205,11 @@ fn harm_to(view: View, other: Pilot) -> Int {
   odds * (route.detour * seconds_per_km + disappointment_seconds) / 100
 }
 
-// Returns true if the rival has been inside a poor thermal that this pilot marked.
+// Returns true if the rival has been inside a poor thermal that this pilot marked, today or the day
+// before.
 fn has_caught_out(view: View, other: Pilot) -> Bool {
+  if view.lookout.carried.found_by(other, view.pilot).poor > 0 { return true }
+
   view.glider.felt.any((cell, lift) => {
     glider.climb_in(lift) < belief.poor_climb
       and view.lookout.has_visited(other, cell)

@@ -1,4 +1,4 @@
-import ./helpers { Stage, spot }
+import ./helpers { Find, Stage, spot }
 
 const left = spot(9, -2)
 const right = spot(7, 2)
@@ -33,8 +33,8 @@ test "a pilot with nowhere else to go takes a weak thermal, but never a dead one
 }
 
 // Vera is in a dead thermal off to the right, and the others are still at the start.
-fn lure_stage() -> Stage {
-  var stage = Stage.new([(spot(5, 2), 50), (spot(7, -1), 450), (spot(11, 1), 300)])
+fn lure_stage(carried: [Find] = []) -> Stage {
+  var stage = Stage.new([(spot(5, 2), 50), (spot(7, -1), 450), (spot(11, 1), 300)], carried)
   stage.go(:vera, spot(5, 2))
   stage
 }
@@ -80,4 +80,17 @@ test "an honest pilot weighs a fake, and flies on" {
   decision = decide(stage.view(:otto), :glide_on)
   expect decision.plan is :scout(_)
   expect decision.weighed.any(choice => choice.plan is :fake and choice.value < 0)
+}
+
+test "a fake is worth a third as much against a pilot who carries a poor mark of the faker's" {
+  (find, share) = each(
+    (Find { finder: :bruno, marker: :vera, good: 5, poor: 1 }, 1),
+    (Find { finder: :bruno, marker: :vera, good: 5 }, 3),
+    (Find { finder: :vera, marker: :bruno, poor: 1 }, 3),
+    (Find { finder: :otto, marker: :vera, poor: 1 }, 3),
+    (Find { finder: :bruno, marker: :ines, poor: 1 }, 3),
+  )
+  (plain, wary) = (lure_stage(), lure_stage([find]))
+  expect harm_to(plain.view(:vera), :bruno) == 54
+  expect harm_to(wary.view(:vera), :bruno) == 18 * share
 }
