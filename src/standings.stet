@@ -1,0 +1,49 @@
+// All that a contest keeps from its completed days.
+import arrays
+import unicode
+import ./lookout { Marks }
+import ./pilots { Pilot, StartOrder }
+import ./points { Outcome }
+
+// `outcomes` is in the order of `Pilot.all`.
+pub data DayResult { outcomes: [Outcome; 5], marks: Marks }
+
+pub type Standings {
+  pub readonly days: List<[Int; 5]> = [],  // each day's points, in the order of `Pilot.all`
+  pub readonly order: StartOrder = StartOrder.usual(),  // for the day after those
+  pub readonly carried: Marks = Marks {},  // into that day
+}
+
+pub fn Standings.new() -> Standings { Standings {} }
+
+pub fn Standings.total(self, pilot: Pilot) -> Int { @days.sum(day => day[Int(pilot)]) }
+
+pub fn Standings.add(edit self, day: DayResult) {
+  @days.push(arrays.map(day.outcomes, outcome => outcome.points(day.outcomes)))
+  @order = @order.ranked_by(pilot => @total(pilot))
+  @carried = day.marks
+}
+
+// Equal totals share a place.
+pub fn Standings.place(self, pilot: Pilot) -> Int {
+  1 + Pilot.all.count(other => @total(other) > @total(pilot))
+}
+
+pub fn Standings.leaders(self) -> List<Pilot> { @order.pilots.filter(pilot => @place(pilot) == 1) }
+
+pub fn Standings.table(self) -> Text {
+  var heading: List<Text> = ["", ""]
+  for number in 1..=@days.size { heading.push("day {number}") }
+  heading.push("total")
+
+  var rows = [heading] + @order.pilots.map(pilot => @row(pilot))
+  alignments = [unicode.Align.left, :left] + List.filled(@days.size + 1, unicode.Align.right)
+  unicode.format_table(rows, alignments).trim_end()
+}
+
+fn Standings.row(self, pilot: Pilot) -> List<Text> {
+  var row: List<Text> = ["{@place(pilot)}", pilot.title]
+  for day in @days { row.push(day[Int(pilot)].with_commas()) }
+  row.push(@total(pilot).with_commas())
+  row
+}
