@@ -1,21 +1,24 @@
 // After the race, everybody's instruments and diaries are laid beside the real sky.
+import arrays
 import unicode
-import ./belief
+import ./belief { View }
 import ./diary { Diary, Fake }
 import ./glider { Glider }
 import ./hex { Cell }
+import ./lookout { Marks }
 import ./maps
 import ./pilots { Pilot }
+import ./points { Outcome }
 import ./race { Race }
 import ./sky { Cloud, Day }
+import ./standings { DayResult }
 import ./units
 import ./tactics
 
 data Flight { pilot: Pilot, start: Int, glider: Glider, diary: Diary }
 
-pub fn report(race: Race) -> Text {
-  secrets = race.secrets()
-  day = secrets.day
+// Returns the flights in the order of `Pilot.all`.
+fn flights_in(race: Race) -> List<Flight> {
   player = Flight {
     pilot: :player,
     start: race.order.start_of(:player),
@@ -23,14 +26,19 @@ pub fn report(race: Race) -> Text {
     diary: race.player_diary,
   }
 
-  rivals = secrets.rivals.map(rival => Flight {
+  rivals = race.secrets().rivals.map(rival => Flight {
     pilot: rival.pilot,
     start: rival.start,
     glider: rival.glider,
     diary: rival.diary,
   })
 
-  flights = [player] + rivals
+  [player] + rivals
+}
+
+pub fn report(race: Race) -> Text {
+  day = race.secrets().day
+  flights = flights_in(race)
   stories = day.chart.clouds.filter_map(cloud => lure_story(day, flights, cloud))
   """
     THE REAL SKY
@@ -42,11 +50,25 @@ pub fn report(race: Race) -> Text {
     {belief_table(day, flights)}
 
     TACTICS
-    {(rivals.map(rival => habits(rival)) + stories).join("\n")}
+    {(flights[1..].map(rival => habits(rival)) + stories).join("\n")}
 
     RESULTS
     {results(flights)}
     """
+}
+
+// Returns what a contest keeps of a race, once everybody is down.
+pub fn result(race: Race) -> DayResult {
+  flights = flights_in(race)
+  var marks = Marks {}
+  for flight in flights {
+    view = View { ..race.player_view(), pilot: flight.pilot, glider: flight.glider }
+    for other in view.others() {
+      marks.records[(flight.pilot, other)] = view.found_today(other)
+    }
+  }
+
+  DayResult { outcomes: arrays.filled_by(seat => Outcome.of(flights[seat].glider)), marks }
 }
 
 fn true_climb(day: Day, cloud: Cell) -> Int {

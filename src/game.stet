@@ -12,6 +12,7 @@ import ./pages
 import ./pilots { StartOrder }
 import ./race { Race }
 import ./sky { Day }
+import ./standings { DayResult }
 import ./units
 
 pub type Game {
@@ -160,7 +161,7 @@ fn Game.page(self, page: Page) -> Text {
   }
 }
 
-fn Game.prompt(self) -> Text {
+pub fn Game.prompt(self) -> Text {
   task = @interrupted else return "Your order? (go LETTER, climb, circle, course, map, help)"
   doing = match task {
     :visit(cell, way) => {
@@ -188,6 +189,12 @@ pub fn Game.end(edit self) -> Text {
   }
 
   "{ending}\n\n{debrief.report(@race)}"
+}
+
+pub fn Game.result(self) -> DayResult {
+  proved require @is_over
+
+  debrief.result(@race)
 }
 
 // Every page, and the prompt, is the same whatever the unfelt air and the rivals' instruments hold.

@@ -60,6 +60,15 @@ pub fn parse(line: Str, chart: Chart) -> Order {
   }
 }
 
+// The orders that a contest looks at before the day's game does.
+pub type ContestOrder = next | standings | help | rules | quit
+
+pub fn parse_in_contest(line: Str) -> ContestOrder? {
+  lowered = line.lower_ascii()
+  [word] = lowered.words().list() else return none
+  ContestOrder.from_name(word)
+}
+
 fn single_word(word: Str) -> Order {
   if Speed.from_name(word) is some(speed) { return :set_speed(speed) }
   :show(Page.from_name(word) else fail Refusal { reason: not_understood })

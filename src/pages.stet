@@ -5,9 +5,11 @@ import ./glider { Speed }
 import ./sky
 import ./units
 
+pub fn title(seed: Int) -> Text { "CIRCLING IN WEAK AIR, day {seed}" }
+
 pub fn welcome(seed: Int) -> Text {
   """
-    CIRCLING IN WEAK AIR, day {seed}
+    {title(seed)}
 
     Race {course.length} km around three turnpoints and home. The shortest time wins.
     You'll have to climb on the way, and only some clouds have lift. You can't feel

@@ -27,8 +27,9 @@ pub fn StartOrder.usual() -> StartOrder {
 }
 
 // Returns the order with the highest total first. Equal totals stay as they were.
-pub fn StartOrder.ranked_by(self, total: fn(Pilot) -> Int) -> StartOrder {
-  StartOrder { pilots: @pilots.sorted_by(pilot => -total(pilot)) }
+pub fn StartOrder.ranked_by(take self, total: fn(Pilot) -> Int) -> StartOrder {
+  @pilots.sort_by(pilot => -total(pilot))
+  self
 }
 
 // Returns the second at which the pilot sets off.

@@ -20,7 +20,8 @@ pub fn Standings.total(self, pilot: Pilot) -> Int { @days.sum(day => day[Int(pil
 
 pub fn Standings.add(edit self, day: DayResult) {
   @days.push(arrays.map(day.outcomes, outcome => outcome.points(day.outcomes)))
-  @order = @order.ranked_by(pilot => @total(pilot))
+  totals = Pilot.all.map(pilot => @total(pilot))
+  @order = @order.ranked_by(pilot => totals[Int(pilot)])
   @carried = day.marks
 }
 
