@@ -1,14 +1,16 @@
 import cli
 import io
+import ./contest { Contest }
 import ./game { Game }
 import ./pages
 
 // Circling in Weak Air, a glider race. Type help in the game for its orders.
 data Options {
-  day: Int?,  // fly this day's sky, and not a random one
+  day: Int?,                 // fly this day's sky, and not a random one
+  contest: contest.Length?,  // fly a contest of this many days
 }
 
-Options is cli.Cli { day as "--day N" }
+Options is cli.Cli { day as "--day N", contest as "--contest N" }
 
 fn play(seed: Int) {
   var game = Game.new(seed), input = io.stdin()
@@ -23,8 +25,31 @@ fn play(seed: Int) {
   }
 }
 
+fn play_contest(first_day: Int, length: contest.Length) {
+  var days = Contest.new(first_day, length), input = io.stdin()
+  Console.print(days.opening())
+  while not days.is_over {
+    reply = match input.read_line() {
+      some(line) => days.reply(line.utf8_lossy())
+      none => days.end()
+    }
+
+    Console.print("\n{reply}")
+  }
+}
+
 fn main() -> u8 {
   options = cli.read<Options>("circling") catch e { return cli.report(e) }
-  play(options.day else Random.below(100_000)) catch e { return io.report(1, "circling: {e}") }
+  seed = options.day else Random.below(100_000)
+  if options.contest is some(length) and not contest.fits(seed, length) {
+    return cli.report(cli.invalid("circling", "the contest's last day number is out of range"))
+  }
+
+  {
+    if options.contest is some(length) { play_contest(seed, length) } else { play(seed) }
+  } catch e {
+    return io.report(1, "circling: {e}")
+  }
+
   0
 }
