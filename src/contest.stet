@@ -37,8 +37,8 @@ pub fn Contest.reply(edit self, line: Str) -> Text {
 
   text = match (orders.parse_in_contest(line), @game.is_over) {
     (some(:standings), _) => @standings_page()
-    (some(:help), _) => pages.help
-    (some(:rules), _) => pages.rules()
+    (some(:help), _) => pages.contest_help()
+    (some(:rules), _) => pages.contest_rules()
     (some(:next), true) => return @begin_day()
     (some(:quit), true) => return @end()
     (none, true) => "That isn't an order between days. Type next to fly the next one."

@@ -246,3 +246,17 @@ test "all who share first place are named" {
 
   expect contest.verdict() == verdict
 }
+
+test "help and rules explain the contest too, in flight and between days, and change nothing" {
+  (lines, prompt) =
+    each((day_5[..1], "Your order? (an empty line carries on to b)"), (day_5[..], between_days))
+  var contest = contest_after(5, 3, lines)
+  before = copy contest
+  (help, rules) = (contest.reply("help"), contest.reply("rules"))
+  expect contest == before and help.ends_with(prompt) and rules.ends_with(prompt)
+  expect help.starts_with(pages.help) and rules.starts_with(pages.rules())
+  expect help.contains("\nstandings ") and help.contains("\nnext ")
+  for figure in ["scores 1,000", "each full 3 seconds", "at least 500", "scores 5 for each km"] {
+    expect rules.contains(figure)
+  }
+}

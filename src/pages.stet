@@ -1,7 +1,9 @@
 // The pages that explain the game. Their figures come from the constants that the gliders fly by.
 import unicode
+import ./belief
 import ./course
 import ./glider { Speed }
+import ./points
 import ./sky
 import ./units
 
@@ -53,6 +55,46 @@ pub fn rules() -> Text {
     Everybody sees where everybody is and who is circling, but no heights or climbs.
     Two circles catch the eye, and three convince. A very long stay suggests a slow
     climb. Pilots who find that you marked a poor climb will trust you less.
+    """
+}
+
+pub fn contest_help() -> Text {
+  """
+    {help}
+
+    In a contest:
+    standings    show the points of the completed days, and the start order after them
+    next         begin the next day, once the debrief is over
+    quit         in flight, give up that day alone. Between days, end the contest
+
+    Between days you can only type next, standings, quit, help or rules. The highest
+    total wins, and rules explains the points, the start order and your reputation.
+    """
+}
+
+pub fn contest_rules() -> Text {
+  """
+    {rules()}
+
+    A contest has a race each day, under the next day number's sky. The day's fastest
+    finisher scores {points.for_fastest.with_commas()}. Other finishers score {points.for_fastest.with_commas()} less one for each full {points.seconds_per_point} seconds
+    behind, but at least {points.least_for_finishing}. A pilot who lands or gives up scores {points.per_km} for each km by
+    which they're under {course.length} km from the finish, and never below 0.
+
+    After the first day the highest total starts first, and the rest follow two minutes
+    apart in order of totals. Equal totals keep the previous day's start order.
+
+    Two circles mark a thermal, and the mark is poor if the climb is under {units.rate(belief.poor_climb)} m/s.
+    Once everybody is down, each pilot counts the others' good and poor marks, from all
+    of that day's circling in the thermals that they were inside themselves. Those counts
+    carry into the next day alone, and are added to its finds for trust, estimates and
+    the panel. Rivals expect less from a fake against a pilot who carries a poor mark of
+    theirs. Everything else begins afresh, including your speed and guesses.
+
+    Once every day has been scored, the highest total wins, and equal totals share a
+    place. Quitting between days ends the contest early. The end of the input ends it too,
+    after giving up and scoring any day that's under way. A contest that's cut short has
+    no winner.
     """
 }
 
