@@ -354,6 +354,8 @@ fn Game.sensible_line(self) -> Text {
   "go {view.chart.cloud_at(cell)?.letter else panic("a plan is for a cloud")} {speed.name}"
 }
 
+pub fn sensible_line_in(game: Game) -> Text { game.sensible_line() }
+
 fn Game.on(self, take day: Day) -> Game { Game { ..self, race: moved_to(@race, day) } }
 
 fn Game.rival_gliders(self) -> List<glider.Glider> {

@@ -10,6 +10,9 @@ def number(text):
 
 
 def choose(screen):
+    if "(next, standings, quit)" in screen:
+        return "next"
+
     height = number(re.search(r"^== \S+ \| (\S+) m", screen, re.M)[1])
     for speed in ["fast", "cruise", "slow"]:
         spare = re.search(speed + r" reachable \(\+(\S+) m", screen)
@@ -31,9 +34,9 @@ def choose(screen):
     return f"go {max(rows, key=worth)[0]} {'cruise' if height > 550 else 'slow'}"
 
 
-def play(day):
+def play(day, *options):
     """Returns the whole conversation. It would hang if a prompt were held back in a buffer."""
-    command = [os.environ["PROGRAM"], "--day", str(day)]
+    command = [os.environ["PROGRAM"], "--day", str(day), *options]
     with subprocess.Popen(command, stdin=subprocess.PIPE, stdout=subprocess.PIPE, text=True) as game:
         transcript, screen = "", ""
         for line in game.stdout:
@@ -58,3 +61,7 @@ if __name__ == "__main__":
     # A sensible pilot usually gets home, and wins sometimes but not mostly.
     print(f"finished {finishes} and won {wins} of 30")
     assert finishes >= 20 and 1 <= wins <= 15
+
+    contest = play(0, "--contest", "10")
+    assert re.findall(r"This is day (\d+) of 10", contest) == [str(day) for day in range(1, 11)]
+    assert re.search(r"(wins? the contest|share first place)\.\n$", contest)
