@@ -69,8 +69,17 @@ fn suggested_climb(sign: Sign) -> Int {
   }
 }
 
+spec fn View.has_seen_mark(self, other: Pilot, cell: Cell) -> Bool {
+  (@lookout.sign(other, cell)?.circles() else 0) >= 2
+}
+
 // Only the thermals that this pilot has been inside count, since they can't check the rest.
 pub fn View.found_today(self, other: Pilot) -> Record {
+  claim result.good
+    == @glider.felt.count((cell, lift) => @has_seen_mark(other, cell) and lift >= 200)
+  claim result.poor
+    == @glider.felt.count((cell, lift) => @has_seen_mark(other, cell) and lift < 200)
+
   var record = Record {}
   for cell, lift in @glider.felt {
     sign = @lookout.sign(other, cell) else continue
@@ -90,4 +99,16 @@ pub fn View.record_of(self, other: Pilot) -> Record {
 fn View.trust_in(self, other: Pilot) -> Int {
   record = @record_of(other)
   @pilot.trust * (2 + record.good) / (2 + 8 * record.poor)
+}
+
+// Trust doesn't change with what was done in thermals that the pilot hasn't been inside, or with
+// what anybody else found yesterday.
+pub proof fn trust_rests_on_own_finds(a: View, b: View, other: Pilot) {
+  require a.pilot == b.pilot, identical(a.glider, b.glider)
+  require a.lookout.carried.found_by(a.pilot, other) == b.lookout.carried.found_by(b.pilot, other)
+  require every entry in a.glider.log {
+    a.has_seen_mark(other, entry.cell) == b.has_seen_mark(other, entry.cell)
+  }
+
+  claim a.trust_in(other) == b.trust_in(other)
 }

@@ -2,6 +2,7 @@
 import ./game { Game }
 import ./orders
 import ./pages
+import ./race { Race }
 import ./standings { Standings }
 
 pub type Length = Int where 2 <= it <= 10
@@ -27,6 +28,8 @@ fn Contest.days_flown(self) -> Int { @standings.days.size }
 
 // Returns the screen that a day begins with.
 pub fn Contest.opening(self) -> Text {
+  claim Race.secrets never called
+
   seed = @first_day + @days_flown()
   heading = if @days_flown() == 0 { pages.welcome(seed) } else { pages.title(seed) }
   "{heading}\n\nThis is day {@days_flown() + 1} of {@length}.\n{@start_order()}\n\n{@game.opening()}"
@@ -34,6 +37,18 @@ pub fn Contest.opening(self) -> Text {
 
 pub fn Contest.reply(edit self, line: Str) -> Text {
   require not @is_over
+
+  // Nothing is made from a day's real sky or its rivals' instruments until that day is over.
+  claim if not @game.is_over { Race.secrets never called }
+
+  // A day is scored once, as it ends.
+  claim @days_flown()
+    == (old self).days_flown() + if @game.is_over and not (old @game).is_over { 1 } else { 0 }
+
+  // Between days, only `next` and `quit` change anything. In flight, `next` and the pages don't.
+  spec order = orders.parse_in_contest(line)
+  claim if order is some(:standings | :help | :rules) { identical(self, old self) }
+  claim if order == if (old @game).is_over { none } else { :next } { identical(self, old self) }
 
   text = match (orders.parse_in_contest(line), @game.is_over) {
     (some(:standings), _) => @standings_page()
@@ -61,7 +76,11 @@ fn Contest.begin_day(edit self) -> Text {
   @opening()
 }
 
-fn Contest.score_day(edit self) { @standings.add(@game.result()) }
+fn Contest.score_day(edit self) {
+  proved require @game.is_over
+
+  @standings.add(@game.result())
+}
 
 // Ends the contest, after giving up and scoring any day that's under way.
 pub fn Contest.end(edit self) -> Text {

@@ -14,9 +14,27 @@ pub const least_for_finishing = 500
 pub const seconds_per_point = 3
 pub const per_km = 5
 
+spec fn is_fastest(seconds: Size, everybody: [Outcome]) -> Bool {
+  everybody.has(:finished(seconds)) and every other in everybody {
+    if other is :finished(time) { seconds <= time }
+  }
+}
+
 // `everybody` has all of the day's outcomes, including this one.
 pub fn Outcome.points(self, everybody: [Outcome]) -> Int {
   require everybody.has(self)
+
+  claim every fastest: Size {
+    if self is :finished(seconds) and is_fastest(fastest, everybody) {
+      result == max(1000 - (seconds - fastest) / 3, 500)
+    }
+  }
+
+  claim if self is :short(km) {
+    result == if km < 80 { 5 * (80 - km) } else { 0 }
+  }
+
+  claim if self is :finished(_) { 500 <= result <= 1000 } else { 0 <= result <= 400 }
 
   match self {
     :finished(seconds) => {
@@ -26,4 +44,18 @@ pub fn Outcome.points(self, everybody: [Outcome]) -> Int {
     }
     :short(km) => per_km * max(course.length - km, 0)
   }
+}
+
+// Finishers are ranked by time, and the rest by how near they got.
+pub spec fn Outcome.is_no_worse_than(self, other: Outcome) -> Bool {
+  match (self, other) {
+    (:finished(own), :finished(theirs)) | (:short(own), :short(theirs)) => own <= theirs
+    else => self is :finished(_)
+  }
+}
+
+pub proof fn better_never_scores_less(a: Outcome, b: Outcome, everybody: [Outcome]) {
+  require everybody.has(a), everybody.has(b), a.is_no_worse_than(b)
+
+  claim a.points(everybody) >= b.points(everybody)
 }

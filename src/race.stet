@@ -81,6 +81,7 @@ fn Field.tick(edit self, day: Day) {
   claim @now == old @now + 1 and @rivals.size == (old @rivals).size
   claim @lookout.last_seen(:player) == (old @lookout).last_seen(:player)
   claim @lookout.has_same_circles(old @lookout, :player)
+  claim identical(@lookout.carried, (old @lookout).carried)
 
   // No rival's turn reads or changes another rival.
   claim every seat, rival in old @rivals {
@@ -122,6 +123,8 @@ pub fn Race.new(
   take order: StartOrder = StartOrder.usual(),
   take carried: Marks = Marks {},
 ) -> Race {
+  claim result.order == order and identical(result.field.lookout.carried, carried)
+
   var field = Field.new(order, carried)
   for _ in 0..order.start_of(:player) { field.tick(day) }
   Race { day, order, player: Glider.new(), field }
