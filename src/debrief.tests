@@ -75,3 +75,27 @@ test "the player is only said to have come after a faker if they were heading fo
   race.fly_out()
   expect report(race).contains("You came after Ines") == (aim == lure)
 }
+
+// The pilot waits until 4:00 on the common clock, glides to the first cloud and fakes there.
+fn flight_from(start: Int, pilot: Pilot, day: Day) -> Flight {
+  cloud = day.chart.clouds[0].cell
+  var flown = Glider.new(), diary = Diary.new()
+  while start + flown.clock < 240 { flown.fly(:circle, day.sky) }
+  while flown.cell != cloud { flown.fly(flown.toward(cloud, :cruise), day.sky) }
+  flown.fly(:circle, day.sky)
+  weighed: List<tactics.Choice> = [tactics.Choice { plan: :fake, value: 1 }]
+  diary.note_move(tactics.Decision { plan: :fake, move: :circle, weighed }, cloud)
+  Flight { pilot, start, glider: flown, diary }
+}
+
+test "a tie in a story goes to the player, and then by that day's start order" {
+  day = day_with([(spot(4), 50)])
+  flights = [
+    flight_from(240, :player, day),
+    flight_from(120, :ines, day),
+    flight_from(0, :otto, day),
+  ]
+  story = lure_story(day, flights, day.chart.clouds[0]) else panic("it has a story")
+  stays = story.lines().filter(line => line.contains(" made "))
+  expect stays.map(line => line.trim().cut(' ').0) == ["You", "Otto", "Ines"]
+}
