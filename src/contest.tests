@@ -1,4 +1,3 @@
-import arrays
 import ./points
 import ./lookout
 
@@ -239,7 +238,7 @@ test "all who share first place are named" {
     ([9, 0, 0, 9, 0], "Ines, Vera and Otto share first place."),
   )
   var contest = Contest.new(1, 2)
-  outcomes = arrays.map(left, km => points.Outcome.short(km))
+  outcomes = left.map(km => points.Outcome.short(km))
   for _ in 0..2 {
     contest.standings.add(standings.DayResult { outcomes, marks: lookout.Marks {} })
   }

@@ -1,5 +1,4 @@
 // After the race, everybody's instruments and diaries are laid beside the real sky.
-import arrays
 import unicode
 import ./belief { View }
 import ./diary { Diary, Fake }
@@ -68,7 +67,7 @@ pub fn result(race: Race) -> DayResult {
     }
   }
 
-  DayResult { outcomes: arrays.filled_by(seat => Outcome.of(flights[seat].glider)), marks }
+  DayResult { outcomes: flights.map(flight => Outcome.of(flight.glider)), marks }
 }
 
 fn true_climb(day: Day, cloud: Cell) -> Int {

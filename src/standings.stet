@@ -1,24 +1,26 @@
 // All that a contest keeps from its completed days.
-import arrays
 import unicode
 import ./lookout { Marks }
 import ./pilots { Pilot, StartOrder }
 import ./points { Outcome }
 
-// `outcomes` is in the order of `Pilot.all`.
-pub data DayResult { outcomes: [Outcome; 5], marks: Marks }
+// These have one day's item for each pilot, in the order of `Pilot.all`.
+pub type Outcomes = List<Outcome> where it.size == Pilot.all.size
+pub type Points = List<Int> where it.size == Pilot.all.size
+
+pub data DayResult { outcomes: Outcomes, marks: Marks }
 
 pub type Standings {
-  pub readonly days: List<[Int; 5]> = [],  // each day's points, in the order of `Pilot.all`
+  pub readonly days: List<Points> = [],
   pub readonly order: StartOrder = StartOrder.usual(),  // for the day after those
-  pub readonly carried: Marks = Marks {},  // into that day
+  pub readonly carried: Marks = Marks {},               // into that day
 }
   // Nobody starts ahead of a pilot with a higher total.
   claim every at in 1..@order.pilots.size {
     sum_of(@days, @order.pilots[at - 1]) >= sum_of(@days, @order.pilots[at])
   }
 
-spec fn sum_of(days: [[Int; 5]], pilot: Pilot) -> Int { days.sum(day => day[Int(pilot)]) }
+spec fn sum_of(days: [Points], pilot: Pilot) -> Int { days.sum(day => day[Int(pilot)]) }
 
 pub fn Standings.new() -> Standings { Standings {} }
 
@@ -37,7 +39,7 @@ pub fn Standings.add(edit self, day: DayResult) {
   // Earlier days' marks are forgotten.
   claim identical(@carried, day.marks)
 
-  earned = arrays.map(day.outcomes, outcome => outcome.points(day.outcomes))
+  earned = day.outcomes.map(outcome => outcome.points(day.outcomes))
   totals = Pilot.all.map(pilot => @total(pilot) + earned[Int(pilot)])
   @days.push(earned)
   @order = @order.ranked_by(pilot => totals[Int(pilot)])

@@ -1,10 +1,8 @@
-import arrays
-
 // Each day has the kilometres left for You, Ines, Vera, Bruno and Otto.
 fn after(days: [[Size; 5]]) -> Standings {
   var standings = Standings.new()
   for day in days {
-    standings.add(DayResult { outcomes: arrays.map(day, km => Outcome.short(km)), marks: Marks {} })
+    standings.add(DayResult { outcomes: day.map(km => Outcome.short(km)), marks: Marks {} })
   }
 
   standings
