@@ -1,5 +1,12 @@
 # Notes
 
+## Open question
+- Should `marks` give away climbs that I haven't felt? Its ticket has each pilot count every thermal that
+  they've been inside, and that clashes with rule 4. On day 5, after `circle 3` at the start, Vera's 0/1 for
+  Ines would tell me that b is poor from 5 km away. So rule 4 stands, and the page leaves out today's marks in
+  thermals that I haven't been inside. Counting them would mean giving up rule 4 for the player, and the proof
+  that no page depends on unfelt air.
+
 ## Rules that must always hold
 1. My height changes only by the published sink rates and the air that I really flew through. The same
    goes for every rival.
@@ -22,6 +29,8 @@
 14. Every rule of a single race holds on each day of a contest.
 15. No pilot's trust rests on a thermal that they weren't inside.
 16. Without `--contest`, nothing of a contest shows in a game, and `standings` and `next` aren't orders.
+17. My row of `marks` agrees with the marks that my panel shows.
+18. Looking at `marks` takes no time and changes nothing, so an empty line still carries on an interrupted order.
 
 ## Other rules
 The game's `rules` page gives the sink rates and how the air behaves.
@@ -67,6 +76,11 @@ The game's `rules` page gives the sink rates and how the air behaves.
   second or later allow for it, and earlier ones stand. The player's circles stay counted, as a stay that
   has ended, and giving up under a cloud without circling says nothing about its climb. The results list
   the player as "gave up".
+- On the `marks` page, a rival has found a mark once the move that took them into the thermal and the marker's
+  second circle have both ended, in either order. It's counted once the player has been inside that thermal
+  too. Until then, a line below the table names its cloud as left out. So the player's own row and column,
+  and the marks carried from yesterday, are always complete.
+- The rows and columns of `marks` are always You, Ines, Vera, Bruno, Otto, even for a pilot at the start or down.
 
 ### In a contest
 README.md gives the points, the start order, the marks that are carried and how a contest ends.
