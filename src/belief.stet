@@ -80,20 +80,39 @@ pub fn View.found_today(self, other: Pilot) -> Record {
   claim result.poor
     == @glider.felt.count((cell, lift) => @has_seen_mark(other, cell) and lift < 200)
 
+  @found_today_by(@pilot, other)
+}
+
+// Returns true if the marker has marked this cell, and the finder has been in it, in either order.
+pub fn View.is_found_by(self, finder: Pilot, marker: Pilot, cell: Cell) -> Bool {
+  sign = @lookout.sign(marker, cell) else return false
+  has_been_inside = if finder == @pilot {
+    @glider.felt.has(cell)
+  } else {
+    @lookout.has_visited(finder, cell)
+  }
+
+  sign.circles() >= marking_circles and has_been_inside
+}
+
+// This pilot sees where anybody has been, but can only tell good from poor where they've been too.
+fn View.found_today_by(self, finder: Pilot, marker: Pilot) -> Record {
   var record = Record {}
   for cell, lift in @glider.felt {
-    sign = @lookout.sign(other, cell) else continue
-    if sign.circles() < marking_circles { continue }
+    if not @is_found_by(finder, marker, cell) { continue }
     if glider.climb_in(lift) < poor_climb { record.poor += 1 } else { record.good += 1 }
   }
 
   record
 }
 
-pub fn View.record_of(self, other: Pilot) -> Record {
-  (carried, today) = (@lookout.carried.found_by(@pilot, other), @found_today(other))
+// Returns as much as this pilot knows of the finder's record of the marker.
+pub fn View.record_kept_by(self, finder: Pilot, marker: Pilot) -> Record {
+  (carried, today) = (@lookout.carried.found_by(finder, marker), @found_today_by(finder, marker))
   Record { good: carried.good + today.good, poor: carried.poor + today.poor }
 }
+
+pub fn View.record_of(self, other: Pilot) -> Record { @record_kept_by(@pilot, other) }
 
 // Trust is lost much faster than it's won.
 fn View.trust_in(self, other: Pilot) -> Int {
