@@ -108,6 +108,23 @@ fn sign_text(sign: Sign) -> Text {
   }
 }
 
+// A row is the pilot who counts, and a column the pilot who circled.
+pub fn marks_table(view: View) -> Text {
+  var rows: List<List<Text>> = [["found by"] + Pilot.all.map(marker => copy marker.title)]
+  for finder in Pilot.all {
+    rows.push([finder.title] + Pilot.all.map(marker => marks_entry(view, finder, marker)))
+  }
+
+  table = unicode.format_table(rows, [:left, :right, :right, :right, :right, :right]).trim_end()
+  "MARKS found so far, as good/poor\n{table}"
+}
+
+fn marks_entry(view: View, finder: Pilot, marker: Pilot) -> Text {
+  if finder == marker { return "-" }
+  record = view.record_kept_by(finder, marker)
+  "{record.good}/{record.poor}"
+}
+
 const logged_moves = 15
 
 // Shows where the height came from and went to, in the latest moves.

@@ -1,3 +1,4 @@
+import ./helpers { marks_in }
 import ./points
 import ./lookout
 
@@ -61,8 +62,19 @@ test "the first day is a single race, and its points set the next start order" {
 test "between days, every other order is refused and changes nothing" {
   var contest = contest_after(5, 3, day_5)
   before = copy contest
-  line =
-    each("", "go a", "look", "map", "clouds", "log", "fast", "guess a 2", "next day", "quit now")
+  line = each(
+    "",
+    "go a",
+    "look",
+    "map",
+    "clouds",
+    "marks",
+    "log",
+    "fast",
+    "guess a 2",
+    "next day",
+    "quit now",
+  )
   expect contest.told([line])
     == ["That isn't an order between days. Type next to fly the next one.", between_days]
   expect contest == before
@@ -148,6 +160,30 @@ test "a player who leads starts first, at cruise, with everybody's marks on the 
     "Bruno at the start (has marked 1 good, 0 poor)",
     "Otto at the start (has marked 4 good, 0 poor)",
   ]
+}
+
+test "marks adds today's finds to yesterday's, in the same order whoever starts first" {
+  var contest = contest_after(12, 3, day_12)
+  expect contest.reply("marks").starts_with("That isn't an order between days.")
+
+  var rows: List<Text> = [
+    "- 1/0 5/1 1/0 4/0",
+    "1/0 - 1/2 1/1 1/1",
+    "4/0 1/1 - 1/0 4/0",
+    "1/0 1/1 1/1 - 1/1",
+    "3/0 1/1 4/1 1/1 -",
+  ]
+  expect contest.reply("next").contains("Start order: You, Vera, Otto, Ines, Bruno.")
+  expect marks_in(contest.reply("marks")) == rows
+
+  // Vera's move into a has begun, but it hasn't ended.
+  _ = contest.reply("go a")
+  expect contest.reply("circle 5").contains("== 4:10 |")
+  expect marks_in(contest.reply("marks")) == rows
+
+  expect contest.reply("circle 1").contains("== 4:30 |")
+  rows[2] = "4/1 1/1 - 1/0 4/0"
+  expect marks_in(contest.reply("marks")) == rows
 }
 
 test "a leader's fake draws those who trust them, and costs that trust tomorrow" {

@@ -155,6 +155,7 @@ fn Game.page(self, page: Page) -> Text {
     :look => cockpit.panel(view, @speed)
     :map => maps.in_flight(view)
     :clouds => cockpit.cloud_table(view, view.chart.clouds, @speed)
+    :marks => cockpit.marks_table(view)
     :log => cockpit.flight_log(view.glider)
     :rules => pages.rules()
     :help => pages.help

@@ -1,5 +1,5 @@
 import ./course
-import ./helpers { opposite_day }
+import ./helpers { marks_in, opposite_day }
 import ./hex
 import ./race { moved_to }
 import ./tactics
@@ -31,7 +31,7 @@ test "a page or a refused order changes nothing" {
   var game = Game.new(1)
   before = copy game
   _ = game.reply(
-    each("look", "map", "clouds", "log", "rules", "help", "", "climb", "go", "go a warp")
+    each("look", "map", "clouds", "marks", "log", "rules", "help", "", "climb", "go", "go a warp")
   )
   expect game == before
 }
@@ -229,6 +229,7 @@ fn Game.row(self, letter: Str) -> Row {
 table Aside | line: Str {
   panel     | "look"
   list      | "clouds"
+  marks     | "marks"
   guess     | "guess z 2"
   mistyped  | "go a warp"
   refused   | "climb 1"
@@ -672,4 +673,71 @@ test "circle 10 is over on reaching cloudbase" {
   expect game.reply("circle 10").contains("== 5:00 | 1,232 m |")
   expect game.race.player.log.count(entry => entry.move is :circle) == 6
   expect game.reply("").starts_with("There's no order to carry on with.")
+}
+
+// Returns the rows of a `marks` page that has this entry everywhere off the diagonal.
+fn marks_all(entry: Str) -> List<Text> {
+  List.filled_by(5, row => {
+    List.filled_by(5, column => if row == column { "-" } else { entry }).join(" ")
+  })
+}
+
+test "help lists marks, which has nothing to count while only the marker has been there" {
+  var game = Game.new(5)
+  expect game.reply("help").contains("\nmarks ")
+  expect game.reply("look").contains("Ines circled x3")
+  expect marks_in(game.reply("marks")) == marks_all("0/0")
+}
+
+test "the player's second circle is found out by those who have been and gone" {
+  var game = game_after(5, ["go b", ""])
+  page = """
+    MARKS found so far, as good/poor
+    found by  You  Ines  Vera  Bruno  Otto
+    You         -   0/1   0/1    0/0   0/0
+    Ines      0/0     -   0/1    0/0   0/0
+    Vera      0/0   0/1     -    0/0   0/0
+    Bruno     0/0   0/0   0/0      -   0/0
+    Otto      0/0   0/0   0/0    0/0     -
+    {game.prompt()}
+    """
+  expect game.reply("look").starts_with("== 2:30 |") and game.reply("marks") == page
+
+  _ = game.reply("circle 1")
+  expect game.reply("marks") == page
+
+  expect game.reply("circle 1").starts_with("== 3:10 |")
+  expect game.reply("marks")
+    == page.replace("Ines      0/0", "Ines      0/1").replace("Vera      0/0", "Vera      0/1")
+}
+
+test "marks counts a good climb for all who have reached it, and keeps an interrupted order" {
+  var game = game_after(6, ["go d"])
+  expect game.reply("climb").contains("== 8:50 |")
+  expect marks_in(game.reply("marks")) == [
+    "- 1/0 1/0 1/0 0/0",
+    "1/0 - 1/0 1/0 0/0",
+    "1/0 1/0 - 1/0 0/0",
+    "1/0 1/0 1/0 - 0/0",
+    "0/0 0/0 0/0 0/0 -",
+  ]
+
+  expect game.reply("go e").contains("== 11:20 |")
+  page = game.reply("marks")
+  expect marks_in(page) == marks_all("1/0") and page.ends_with("(an empty line carries on to e)")
+  arrival = game.reply("")
+  expect arrival.contains("== 11:50 | 921 m |") and arrival.contains("\nUnder e:")
+}
+
+test "a pilot who has landed keeps their row and their column of marks" {
+  var game = game_after(1312, ["go d", "climb"])
+  panel = game.reply("go e")
+  expect panel.contains("== 20:50 |") and panel.contains("\n  Ines  landed out")
+  expect marks_in(game.reply("marks")) == [
+    "- 0/1 1/1 1/1 1/1",
+    "0/1 - 0/1 0/1 0/1",
+    "0/1 0/1 - 1/1 1/1",
+    "0/1 0/1 1/1 - 1/1",
+    "0/1 0/1 1/1 1/1 -",
+  ]
 }

@@ -24,7 +24,7 @@ pub fn Task.cloud(self) -> Cell? {
   }
 }
 
-pub type Page = look | map | clouds | log | rules | help
+pub type Page = look | map | clouds | marks | log | rules | help
 
 pub type Order =
   | go(cloud: Cell, Speed?)  // becomes a visit, by the way that the list shows

@@ -11,6 +11,7 @@ expect parsed("climb 850") == :fly(:climb(85_000), none)
 expect parsed("circle 3") == :fly(:circle(3), none)
 expect parsed("cruise") == :set_speed(:cruise)
 expect parsed("guess a -0.5") == :guess(spot(3), -50)
+expect parsed("marks") == :show(:marks)
 expect parsed("rules") == :show(:rules)
 
 test "a mistyped order is refused" {

@@ -31,6 +31,7 @@ pub const help = """
   (empty line) carry on with an order that was interrupted
   guess c 2.5  say what climb you expect under cloud c, for the debrief
   look, map, clouds   show the panel, the map or every cloud
+  marks        show who has found whose marks to be good or poor
   log, rules, help    show your latest moves, the sink rates and rules, or this
   quit         give up the race, and see the debrief
 
