@@ -116,7 +116,18 @@ pub fn marks_table(view: View) -> Text {
   }
 
   table = unicode.format_table(rows, [:left, :right, :right, :right, :right, :right]).trim_end()
-  "MARKS found so far, as good/poor\n{table}"
+  page = "MARKS found so far, as good/poor\n{table}"
+  letters =
+    view.chart.clouds.filter(cloud => is_left_out(view, cloud)).map(cloud => copy cloud.letter)
+  if letters.is_empty() { return page }
+  "{page}\nMarks found under {letters.join(", ")} are left out, since you haven't felt the climb there."
+}
+
+// Returns true if calling a mark that was found here good or poor would give away the climb.
+fn is_left_out(view: View, cloud: Cloud) -> Bool {
+  not view.glider.felt.has(cloud.cell) and Pilot.all.any(finder => {
+    Pilot.all.any(marker => marker != finder and view.is_found_by(finder, marker, cloud.cell))
+  })
 }
 
 fn marks_entry(view: View, finder: Pilot, marker: Pilot) -> Text {

@@ -741,3 +741,15 @@ test "a pilot who has landed keeps their row and their column of marks" {
     "0/1 0/1 1/1 1/1 -",
   ]
 }
+
+test "marks doesn't give away that a cloud is poor until the player has felt it" {
+  var game = game_after(5, ["circle 3"])
+  expect game.reply("look").contains("2.4?  Ines circled x3, Vera CIRCLING x1\n")
+  expect marks_in(game.reply("marks"))
+    == marks_all("0/0")
+      + ["Marks found under b are left out, since you haven't felt the climb there."]
+
+  _ = game.see_through("go b")
+  expect marks_in(game.reply("marks"))[..3]
+    == ["- 0/1 0/1 0/0 0/0", "0/0 - 0/1 0/0 0/0", "0/0 0/1 - 0/0 0/0"]
+}
