@@ -2,9 +2,9 @@
 // flies everybody's logged moves again in order of time, and asks each pilot what they think.
 import ./belief { View }
 import ./debrief
-import ./game { Game, race_of }
-import ./glider { Glider, Move, Speed }
-import ./helpers { Morning, Stage, marks_of }
+import ./game { Game, race_of, sensible_line_in }
+import ./glider { Entry, Glider, Move, Speed }
+import ./helpers { Morning, Stage, marks_in, marks_of }
 import ./hex { Cell }
 import ./lookout { Lookout, sight_landed }
 import ./pilots { Pilot }
@@ -595,4 +595,75 @@ test "no rival stops in a thermal twice" (morning: Morning, whims: List<Whim>) {
 test "a rival who comes back through a thermal doesn't stop again to fake" {
   seed = each(16_443, 18_377, 46_549, 83_921, 90_237)
   expect_no_second_stop(play(Morning { seed }, [], 0).race)
+}
+
+// Returns each pilot's moves that have ended by the time that the player's latest has.
+fn ended_moves(race: Race) -> List<List<Entry>> {
+  now = 120 * starters_before(:player, race) + race.player.clock
+  ends = timeline(race).filter(event => event.what is :ends(_) and event.second <= now)
+  gliders = gliders_of(race)
+  Pilot.all.map(pilot => copy gliders[Int(pilot)].log[..ends.count(event => event.pilot == pilot)])
+}
+
+// Works out the `marks` page from the logs and the real sky, in the form that `marks_in` gives.
+fn true_marks(race: Race, carried: lookout.Marks) -> List<Text> {
+  (day, logs) = (race.secrets().day, ended_moves(race))
+  var lines = List<Text>(), left_out = Set<Text>()
+  for finder in Pilot.all {
+    var entries = List<Text>()
+    for marker in Pilot.all {
+      var record = carried.found_by(finder, marker)
+      for cloud in day.chart.clouds {
+        circles =
+          logs[Int(marker)].count(entry => entry.cell == cloud.cell and entry.move is :circle)
+        was_inside = logs[Int(finder)].any(entry => entry.cell == cloud.cell)
+        if marker == finder or circles < 2 or not was_inside { continue }
+        if race.player.log.all(entry => entry.cell != cloud.cell) {
+          _ = left_out.add(cloud.letter)
+        } else if day.sky.thermals.get(cloud.cell) is some(0..200) {
+          record.poor += 1
+        } else {
+          record.good += 1
+        }
+      }
+
+      entries.push(if marker == finder { "-" } else { "{record.good}/{record.poor}" })
+    }
+
+    lines.push(entries.join(" "))
+  }
+
+  letters = left_out.keys().sorted().join(", ")
+  if letters == "" { return lines }
+  lines + ["Marks found under {letters} are left out, since you haven't felt the climb there."]
+}
+
+fn expect_row_on_panel(row: Str, panel: Str) {
+  entries = row.words().list()
+  for rival in pilots.rivals() {
+    line = panel.lines().first_where(line => line.starts_with("  {rival.title} "))
+      else panic("every rival is on the panel")
+    if line.contains("landed out") or line.contains("finished") { continue }
+    shown = line.cut_text(" (has marked ").1 else "0 good, 0 poor)"
+    expect shown == "{entries[Int(rival)].replace("/", " good, ")} poor)"
+  }
+}
+
+// The player gives sensible orders, except for a fake on each of the turns in `fakes`.
+test "all through a game, marks counts the moves that have ended, and agrees with the panel" (
+  morning: Morning,
+  fakes: List<LeadIn>,
+) {
+  carried = marks_of(morning.finds)
+  var game = Game.new(morning.seed, morning.order(), carried), turn = 0
+  while not game.is_over {
+    before = copy game
+    shown = marks_in(game.reply("marks"))
+    expect game == before
+    expect shown == true_marks(race_of(game), carried)
+    expect_row_on_panel(shown[0], game.reply("look"))
+
+    _ = game.reply(if fakes.has(turn) { "circle 2" } else { sensible_line_in(game) })
+    turn += 1
+  }
 }

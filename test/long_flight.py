@@ -4,7 +4,7 @@ import os
 import subprocess
 
 # On day 3 this goes round and round, since a has a strong thermal.
-LAP = "go b\ngo a\nclimb\ncircle 2\ndirect b\n\ndirect a\nclimb\nslow\ncruise\nguess z 1\nlog\nclouds\nmap\nwhat\n"
+LAP = "go b\ngo a\nclimb\ncircle 2\ndirect b\n\ndirect a\nclimb\nslow\ncruise\nguess z 1\nlog\nclouds\nmarks\nmap\nwhat\n"
 
 
 def processor_seconds(laps):
