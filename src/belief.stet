@@ -73,6 +73,16 @@ spec fn View.has_seen_mark(self, other: Pilot, cell: Cell) -> Bool {
   (@lookout.sign(other, cell)?.circles() else 0) >= 2
 }
 
+// Counts the marker's marks in the good, or else the poor, thermals that both this pilot and the
+// finder have been inside.
+spec fn View.shared_marks(self, finder: Pilot, marker: Pilot, is_good: Bool) -> Int {
+  @glider.felt.count((cell, lift) => {
+    @has_seen_mark(marker, cell)
+      and (finder == @pilot or @lookout.has_visited(finder, cell))
+      and (lift >= 200) == is_good
+  })
+}
+
 // Only the thermals that this pilot has been inside count, since they can't check the rest.
 pub fn View.found_today(self, other: Pilot) -> Record {
   claim result.good
@@ -97,6 +107,9 @@ pub fn View.is_found_by(self, finder: Pilot, marker: Pilot, cell: Cell) -> Bool 
 
 // This pilot sees where anybody has been, but can only tell good from poor where they've been too.
 fn View.found_today_by(self, finder: Pilot, marker: Pilot) -> Record {
+  claim result.good == @shared_marks(finder, marker, true)
+  claim result.poor == @shared_marks(finder, marker, false)
+
   var record = Record {}
   for cell, lift in @glider.felt {
     if not @is_found_by(finder, marker, cell) { continue }
@@ -108,6 +121,10 @@ fn View.found_today_by(self, finder: Pilot, marker: Pilot) -> Record {
 
 // Returns as much as this pilot knows of the finder's record of the marker.
 pub fn View.record_kept_by(self, finder: Pilot, marker: Pilot) -> Record {
+  spec yesterday = @lookout.carried.found_by(finder, marker)
+  claim result.good == yesterday.good + @shared_marks(finder, marker, true)
+  claim result.poor == yesterday.poor + @shared_marks(finder, marker, false)
+
   (carried, today) = (@lookout.carried.found_by(finder, marker), @found_today_by(finder, marker))
   Record { good: carried.good + today.good, poor: carried.poor + today.poor }
 }

@@ -131,6 +131,11 @@ fn is_left_out(view: View, cloud: Cloud) -> Bool {
 }
 
 fn marks_entry(view: View, finder: Pilot, marker: Pilot) -> Text {
+  // The pilot's own row has the record that their panel is drawn from.
+  claim if finder == view.pilot and marker != finder {
+    result == "{view.record_of(marker).good}/{view.record_of(marker).poor}"
+  }
+
   if finder == marker { return "-" }
   record = view.record_kept_by(finder, marker)
   "{record.good}/{record.poor}"
