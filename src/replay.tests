@@ -663,7 +663,8 @@ test "all through a game, marks counts the moves that have ended, and agrees wit
     expect shown == true_marks(race_of(game), carried)
     expect_row_on_panel(shown[0], game.reply("look"))
 
-    _ = game.reply(if fakes.has(turn) { "circle 2" } else { sensible_line_in(game) })
+    is_fake = fakes.any(fake => fake == turn)
+    _ = game.reply(if is_fake { "circle 2" } else { sensible_line_in(game) })
     turn += 1
   }
 }
