@@ -624,7 +624,7 @@ fn debrief_after(day: Int, lines: [Str]) -> List<Text> {
 
 test "the circles of a player who gives up count as a stay that has ended" {
   (order, row) = each(
-    ("circle 1", "a +3.8 1.0 x1 1.2 1.4 1.6 1.5"),
+    ("circle 2", "a +3.8 1.0 x2 1.2 1.4 1.6 1.5"),
     ("circle 3", "a +3.8 1.0 x3 1.8 1.4 2.7 2.4"),
   )
   expect debrief_after(3, ["go a", order]).first_where(line => line.starts_with("a +")) == row
@@ -632,6 +632,34 @@ test "the circles of a player who gives up count as a stay that has ended" {
 
 test "giving up under a cloud without circling says nothing about its climb" {
   expect debrief_after(3, ["go a"]).has("a +3.8 1.0 * 0.9 1.4 1.2 0.9")
+}
+
+test "giving up after a single circle says nothing about the climb either" {
+  expect debrief_after(3, ["go a", "circle 1"]).has("a +3.8 1.0 x1 0.9 1.4 1.2 0.9")
+}
+
+// Returns the lines of one cloud's story in a debrief.
+fn story_under(letter: Str, debrief: [Text]) -> List<Text> {
+  heading = debrief.find_where(line => line.starts_with("Under {letter},")) else return []
+  rest = debrief[heading + 1..]
+  end = rest.find_where(line => line == "" or line.starts_with("Under ")) else panic("it ends")
+  copy rest[..end]
+}
+
+test "one circle fools nobody once the player has flown on" {
+  lines = debrief_after(23, ["go a", "circle 1", "course"])
+  expect story_under("a", lines) == ["You made 1 circle from 799 m."]
+  for debrief in [lines, debrief_after(23, ["go a", "course"])] {
+    expect debrief.any(line => line.starts_with("a ") and line.ends_with(" 0.4 0.6 *"))
+  }
+}
+
+test "two circles still fool those behind" {
+  expect story_under("a", debrief_after(23, ["go a", "circle 2", "course"])) == [
+    "You made 2 circles from 799 m.",
+    "Bruno came after you, expecting 1.6.",
+    "Otto came after you, expecting 1.2.",
+  ]
 }
 
 test "a player who is seen to be down is still listed as having given up, with their own totals" {

@@ -23,7 +23,7 @@ test "the end of the input gives the same debrief as quit" with scenarios {
   with_game(() => {
     ended = run_command("--day 3", input: "go a\ncircle 1\n")
     expect ended == run_command("--day 3", input: "go a\ncircle 1\nquit\n")
-    expect ended.stdout.words().list().join(" ").contains(" a +3.8 1.0 x1 1.2 1.4 1.6 1.5 b ")
+    expect ended.stdout.words().list().join(" ").contains(" a +3.8 1.0 x1 0.9 1.4 1.2 0.9 b ")
   })
 }
 
