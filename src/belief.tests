@@ -24,6 +24,51 @@ test "a stay that's neither short nor endless is the best sign, and flying on is
   expect stage.view(:player).belief(spot(4)).climb == climb
 }
 
+const cloud = spot(4)
+
+// What one pilot has done under the cloud, and what they've done since.
+data Visit { circles: Circles, sequel: Sequel }
+type Circles = Int where 0 <= it <= 16
+type Sequel = stays | leaves | circles_elsewhere | comes_back | gives_up
+
+// Nobody but these visitors has left the start.
+fn stage_after(visits: Map<Pilot, Visit>, carried: [Find]) -> Stage {
+  var stage = Stage.new([(cloud, 200)], carried)
+  for pilot, visit in visits {
+    stage.go(pilot, cloud)
+    stage.circle(pilot, visit.circles)
+    if visit.sequel is :leaves | :circles_elsewhere | :comes_back { stage.go(pilot, spot(5)) }
+    match visit.sequel {
+      :stays | :leaves => {}
+      :circles_elsewhere => stage.circle(pilot, 1)
+      :comes_back => stage.go(pilot, cloud)
+      :gives_up => stage.lookout.record_giving_up(pilot)
+    }
+  }
+
+  stage
+}
+
+test "a visit that can't be held against a pilot counts as one without circling, once it's over" (
+  visitor: Pilot,
+  others: List<(Pilot, Visit)>,
+  carried: List<Find>,
+) {
+  sequel = each(Sequel.all.filter(sequel => sequel is not :stays))
+  for onlooker in Pilot.all.filter(pilot => pilot != visitor) {
+    var visits = Map.of_pairs(others.filter(((pilot, _)) => pilot != onlooker))
+    visits[visitor] = Visit { circles: 0, sequel }
+    plain = stage_after(visits, carried).view(onlooker).belief(cloud)
+    for circles in 1..=3 {
+      visits[visitor] = Visit { circles, sequel }
+      var stage = stage_after(visits, carried)
+      believed = stage.view(onlooker).belief(cloud)
+      stage.go(onlooker, cloud)
+      if stage.view(onlooker).found_today(visitor) == Record {} { expect believed == plain }
+    }
+  }
+}
+
 test "a pilot who is caught circling in a poor climb is believed less by those who checked" {
   var stage = Stage.new([(spot(2), 50), (spot(6), 400)])
   stage.go(:vera, spot(2))
