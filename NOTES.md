@@ -31,6 +31,8 @@
 16. Without `--contest`, nothing of a contest shows in a game, and `standings` and `next` aren't orders.
 17. My row of `marks` agrees with the marks that my panel shows.
 18. Looking at `marks` takes no time and changes nothing, so an empty line still carries on an interrupted order.
+19. Once I'm no longer seen circling, a single circle of mine weighs no more in any estimate than a visit
+    without one. The same goes for every rival.
 
 ## Other rules
 The game's `rules` page gives the sink rates and how the air behaves.
@@ -57,6 +59,8 @@ The game's `rules` page gives the sink rates and how the air behaves.
 - Reaching 0 m is a landing, even on the finish line. A climb's last circle may end above cloudbase.
 - Flying through a cloud is enough to feel its strength.
 - A pilot who lands on reaching a cloud hasn't turned it down, so that says nothing about its climb.
+- A pilot's only circle under a cloud counts as a visit without circling in estimates alone, as `rules` says.
+  The list still has "circled x1", and neither the news nor a fake's worth takes it as flying on.
 - `go` flies the way that the list shows when the order is given: around the one turnpoint named, if any,
   and then straight to the cloud. An empty line carries on along that way, even after a page, a guess, a
   refused order or a change of speed. Typing `go` again is a new order, and flies what the list shows then.
@@ -74,8 +78,8 @@ The game's `rules` page gives the sink rates and how the air behaves.
 - In flight, `quit` or the end of the input gives up the race. The rivals fly on, and the debrief is printed.
   From that second they see the player as landed where they are, even at the start. Moves chosen in that
   second or later allow for it, and earlier ones stand. The player's circles stay counted, as a stay that
-  has ended, and giving up under a cloud without circling says nothing about its climb. The results list
-  the player as "gave up".
+  has ended, and giving up under a cloud after one circle or none says nothing about its climb. The results
+  list the player as "gave up".
 - On the `marks` page, a rival has found a mark once the move that took them into the thermal and the marker's
   second circle have both ended, in either order. It's counted once the player has been inside that thermal
   too. Until then, a line below the table names its cloud as left out. So the player's own row and column,

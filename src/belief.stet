@@ -40,7 +40,7 @@ pub fn View.belief(self, cell: Cell) -> Belief {
   var total = own_weight * first_guess(@pilot, cell), weights = own_weight
   var leader: Pilot? = none, leader_weight = 0
   for other in @others() {
-    sign = @lookout.sign(other, cell) else continue
+    sign = @heeded_sign(other, cell) else continue
     weight = if sign is :passed { passing_weight } else { @trust_in(other) }
     total += weight * suggested_climb(sign)
     weights += weight
@@ -51,6 +51,15 @@ pub fn View.belief(self, cell: Cell) -> Belief {
   }
 
   Belief { climb: total / weights, leader }
+}
+
+// Returns the sign that an estimate goes by. A stay that ended short of a mark can never cost any
+// trust, so it counts as a visit without circling.
+fn View.heeded_sign(self, other: Pilot, cell: Cell) -> Sign? {
+  sign = try @lookout.sign(other, cell)
+  is_short_stay = sign is :left_after(circles) and circles < marking_circles
+  if not is_short_stay { return sign }
+  if @lookout.last_seen(other).cell == cell { none } else { :passed }
 }
 
 // Each pilot likes the look of different clouds, for no good reason, and that spreads out the

@@ -16,12 +16,24 @@ test "circling looks the same from afar, whatever the thermal's strength" (lift:
 }
 
 test "a stay that's neither short nor endless is the best sign, and flying on is the worst" {
-  (circles, climb) = each((0, 50), (2, 146), (3, 233), (15, 126))
+  (circles, climb) = each((0, 50), (1, 50), (2, 146), (3, 233), (15, 126))
   var stage = Stage.new([(spot(4), 200)])
   stage.go(:vera, spot(4))
   stage.circle(:vera, circles)
   stage.go(:vera, spot(5))
   expect stage.view(:player).belief(spot(4)).climb == climb
+}
+
+test "a single circle raises hopes while it's seen, and says nothing if it ends in a landing" {
+  var stage = Stage.new([(spot(4), 0)])
+  stage.circle(:ines, 41)
+  for pilot in [Pilot.ines, :vera] {
+    stage.go(pilot, spot(4))
+    stage.circle(pilot, 1)
+  }
+
+  expect stage.view(:ines).glider.status == :landed
+  expect stage.view(:player).belief(spot(4)) == Belief { climb: 206, leader: :vera }
 }
 
 const cloud = spot(4)

@@ -78,3 +78,11 @@ test "the panel shows the player's marks from yesterday, even for a rival at the
     "  Otto  at the start (has marked 4 good, 0 poor)",
   ]
 }
+
+test "the list still shows a single circle, though the estimate takes it as flying on" {
+  var stage = Stage.new([(spot(4), 50)])
+  stage.go(:vera, spot(4))
+  stage.circle(:vera, 1)
+  stage.go(:vera, spot(5))
+  expect panel(stage.view(:player), :cruise).ends_with(" 0.5?  Vera circled x1")
+}

@@ -210,29 +210,29 @@ test "a leader's fake draws those who trust them, and costs that trust tomorrow"
 }
 
 test "equal totals share a place and keep their order, and a contest that's cut short has no winner" {
-  var contest = contest_after(32, 3, ["quit"])
-  day_33 = contest.reply("next")
-  expect day_33.contains("Start order: Bruno, Vera, Otto, Ines, You.")
+  var contest = contest_after(16_959, 3, ["quit"])
+  second_day = contest.reply("next")
+  expect second_day.contains("Start order: Otto, Bruno, Vera, Ines, You.")
 
   table = below("STANDINGS", contest.told(["quit"]))
-  for row, (name, total) in [("1 Vera ", " 1,898"), ("1 Ines ", " 1,898"), ("3 Otto ", " 1,877")] {
+  for row, (name, total) in [("1 Otto ", " 1,936"), ("1 Ines ", " 1,936"), ("3 Vera ", " 1,598")] {
     expect table[row + 1].starts_with(name) and table[row + 1].ends_with(total)
   }
 
-  expect table[7].starts_with("Start order: Vera, Ines, Otto, ")
+  expect table[7].starts_with("Start order: Otto, Ines, Vera, ")
   expect contest.reply("quit") == "The contest ends after 2 of 3 days, with no winner."
   expect contest.is_over
 }
 
 test "the end of the input on the last day scores it, and names the winner" {
-  var contest = contest_after(32, 3, ["quit", "next", "quit", "next"])
+  var contest = contest_after(16_959, 3, ["quit", "next", "quit", "next"])
   report = squeezed(contest.end())
-  expect times_in(report)[0] == "Bruno 69:02" and times_in(report).has("Otto 106:24")
+  expect times_in(report)[0] == "Vera 74:12" and times_in(report).has("Ines 107:16")
 
   table = below("STANDINGS", report)
-  expect table[1].starts_with("1 Ines ") and table[1].ends_with(" 2,853")
-  expect table.any(row => row.contains(" Otto ") and row.ends_with(" 500 2,377"))
-  expect report.last() == "Ines wins the contest." and contest.is_over
+  expect table[1].starts_with("1 Otto ") and table[1].ends_with(" 2,768")
+  expect table.any(row => row.contains(" Ines ") and row.ends_with(" 500 2,436"))
+  expect report.last() == "Otto wins the contest." and contest.is_over
 }
 
 test "standings and next keep an interrupted order, and the end of the input scores the day" {

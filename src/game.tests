@@ -27,6 +27,11 @@ test "the rules publish how the air behaves, in the figures that are proved of i
   expect game.reply("rules").contains(figure)
 }
 
+test "the rules say what a single circle counts for" {
+  var game = Game.new(1)
+  expect game.reply("rules").contains("takes it as a visit without circling")
+}
+
 test "a page or a refused order changes nothing" {
   var game = Game.new(1)
   before = copy game

@@ -56,6 +56,9 @@ pub fn rules() -> Text {
     Everybody sees where everybody is and who is circling, but no heights or climbs.
     Two circles catch the eye, and three convince. A very long stay suggests a slow
     climb. Pilots who find that you marked a poor climb will trust you less.
+    A single circle only raises hopes while its pilot is seen circling. After that,
+    every estimate takes it as a visit without circling: it counts as flying on if
+    they've left, and says nothing if they landed or gave up there.
     """
 }
 

@@ -74,6 +74,15 @@ test "nobody fakes with height that they can't spare" {
   expect decide(stage.view(:vera), :glide_on).weighed.map(choice => choice.plan is :fake) == [false]
 }
 
+test "a fake is worth less under a cloud that was turned down, but not after a single circle" {
+  (circles, harm) = each((0, 18), (1, 54))
+  var stage = lure_stage()
+  stage.go(:ines, spot(5, 2))
+  stage.circle(:ines, circles)
+  stage.go(:ines, spot(6, 2))
+  expect harm_to(stage.view(:vera), :bruno) == harm
+}
+
 test "an honest pilot weighs a fake, and flies on" {
   var stage = lure_stage()
   stage.go(:otto, spot(5, 2))
