@@ -667,6 +667,30 @@ test "two circles still fool those behind" {
   ]
 }
 
+test "the player is only credited with a lure if their circling raised the followers' hopes most" {
+  (order, leader, brunos, ottos) = each(
+    ("circle 1", "Ines", "2.6", "2.0"),
+    ("circle 2", "Ines", "2.5", "2.1"),
+    ("circle 3", "you", "3.0", "2.5"),
+  )
+  expect story_under("a", debrief_after(7, ["go a", "", "", order, "course"])).last_items(2) == [
+    "Bruno came after {leader}, expecting {brunos}.",
+    "Otto came after {leader}, expecting {ottos}.",
+  ]
+}
+
+test "each follower came after whoever raised their own hopes most, who is then said to have meant it" {
+  story = story_under("e", debrief_after(5, ["go b", ""]))
+  expect story.map(line => line.cut_text(", and made ").0) == [
+    "Ines meant it",
+    "Vera came after Ines, expecting 1.7.",
+    "Vera meant it",
+    "Bruno came after Vera, expecting 3.1.",
+    "Bruno meant it",
+    "Otto came after Bruno, expecting 3.0.",
+  ]
+}
+
 test "a player who is seen to be down is still listed as having given up, with their own totals" {
   expect debrief_after(3, ["go a", "circle 1"]).last() == "5 You gave up 75 km out 6 1 124 m 272 m"
 }
