@@ -1,4 +1,4 @@
-import ./helpers { Find, Stage, spot }
+import ./helpers { Find, Stage, spot, true_leader }
 import ./sky { Lift }
 
 test "circling looks the same from afar, whatever the thermal's strength" (lift: Lift) {
@@ -78,6 +78,17 @@ test "a visit that can't be held against a pilot counts as one without circling,
       stage.go(onlooker, cloud)
       if stage.view(onlooker).found_today(visitor) == Record {} { expect believed == plain }
     }
+  }
+}
+
+test "the leader is whoever's circling raised the estimate most, or nobody if none did" (
+  visits: List<(Pilot, Visit)>,
+  carried: List<Find>,
+) {
+  for onlooker in Pilot.all {
+    stage = stage_after(Map.of_pairs(visits.filter(((pilot, _)) => pilot != onlooker)), carried)
+    view = stage.view(onlooker)
+    expect view.belief(cloud).leader == true_leader(view, cloud)
   }
 }
 

@@ -2,7 +2,7 @@
 import ./belief { View }
 import ./glider { Glider, Move }
 import ./hex { Cell }
-import ./lookout { Lookout, Marks, Record }
+import ./lookout { Lookout, Marks, Record, without_visit }
 import ./pilots { Pilot, StartOrder }
 import ./sky { Chart, Cloud, Day, Lift, Sky }
 
@@ -103,4 +103,20 @@ pub fn Stage.circle(edit self, pilot: Pilot, circles: Int) {
 
 pub fn Stage.view(self, pilot: Pilot) -> View {
   View { pilot, glider: @gliders[Int(pilot)], chart: @day.chart, lookout: @lookout }
+}
+
+// Finds whose circling raised an estimate most, by asking for it again with each visit unseen.
+pub fn true_leader(view: View, cloud: Cell) -> Pilot? {
+  var leader: Pilot? = none, lowest = view.belief(cloud).climb
+  for pilot in [Pilot.player, :ines, :vera, :bruno, :otto] {
+    if (view.lookout.sign(pilot, cloud)?.circles() else 0) == 0 { continue }
+    unseen = without_visit(view.lookout, pilot, cloud)
+    estimate = View { ..view, lookout: unseen }.belief(cloud).climb
+    if estimate < lowest {
+      leader = pilot
+      lowest = estimate
+    }
+  }
+
+  leader
 }

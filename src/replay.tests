@@ -4,7 +4,7 @@ import ./belief { View }
 import ./debrief
 import ./game { Game, race_of, sensible_line_in }
 import ./glider { Entry, Glider, Move, Speed }
-import ./helpers { Morning, Stage, marks_in, marks_of }
+import ./helpers { Morning, Stage, marks_in, marks_of, true_leader }
 import ./hex { Cell }
 import ./lookout { Lookout, sight_landed }
 import ./pilots { Pilot }
@@ -400,9 +400,9 @@ fn expect_true_lures(played: Played) {
     is_poor = thermals.get(cell) is some(0..200)
     if view.glider.cell.step(heading) != cell or not is_poor { return }
 
-    belief = view.belief(cell)
-    hope = (if event.pilot is :player { played.guesses.get(cell) } else { none }) else belief.climb
-    if belief.leader is some(leader) and hope > 100 {
+    guess = if event.pilot is :player { played.guesses.get(cell) } else { none }
+    hope = guess else view.belief(cell).climb
+    if true_leader(view, cell) is some(leader) and hope > 100 {
       letter = view.chart.cloud_at(cell)?.letter else panic("an aim is a cloud")
       name = if leader is :player { "you" } else { leader.title }
       expected.push(
@@ -412,6 +412,23 @@ fn expect_true_lures(played: Played) {
   })
 
   expect told(" came after ", played.race) == expected.sorted()
+}
+
+test "a rival only follows, or weighs following, whoever raised their hopes most, and else scouts" (
+  morning: Morning,
+  whims: List<Whim>,
+) {
+  var plans = Pilot.all.map(_ => Plan.glide_on)
+  replay(play(morning, whims, none).race, (stage, event) => {
+    if event.pilot is :player { return }
+    view = stage.view(event.pilot)
+    decision = tactics.decide(view, plans[Int(event.pilot)])
+    plans[Int(event.pilot)] = decision.plan
+    for plan in [decision.plan] + decision.weighed.map(choice => choice.plan) {
+      if plan is :scout(cloud) { expect true_leader(view, cloud) is none }
+      if plan is :follow(cloud, leader) { expect true_leader(view, cloud) == leader }
+    }
+  })
 }
 
 // Returns the plan for each of a rival's moves.
