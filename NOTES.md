@@ -33,6 +33,7 @@
 18. Looking at `marks` takes no time and changes nothing, so an empty line still carries on an interrupted order.
 19. Once I'm no longer seen circling, a single circle of mine weighs no more in any estimate than a visit
     without one. The same goes for every rival.
+20. Nobody is said to have come after a pilot whose circling didn't raise their estimate.
 
 ## Other rules
 The game's `rules` page gives the sink rates and how the air behaves.
@@ -51,6 +52,10 @@ The game's `rules` page gives the sink rates and how the air behaves.
   that the pilot weighed as it began.
 - The debrief says that a pilot "came after" another if they reached a climb of under 1 m/s that they
   were heading for, expecting more than 1 m/s, where the other had circled. Crossing it doesn't count.
+- Of those who circled, the one named is the pilot without whose visit the follower's estimate would have been
+  lowest. Estimates are compared in whole cm/s, and ties go in the order You, Ines, Vera, Bruno, Otto. If nobody's
+  circling raised the estimate, nobody is named and the follower counts as scouting. A fake's "following Ines"
+  names the same pilot. For the player that goes by the cockpit's estimate, though a guess is still what they expected.
 - Pilots start two minutes apart, in the order Ines, Vera, the player, Bruno, Otto, except after a
   contest's first day. Each is timed from their own start. Those who don't finish are ranked by the distance
   left, and equal results share a place.

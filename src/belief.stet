@@ -27,7 +27,7 @@ const tiresome_circles = 15
 const own_weight = 100
 const passing_weight = 100
 
-// `leader` is the rival whose circling counted most, if any did.
+// `leader` is the pilot whose circling raised the estimate most, if anybody's did.
 pub data Belief { climb: Int, leader: Pilot? = none }
 
 pub fn View.others(self) -> List<Pilot> { Pilot.all.filter(other => other != @pilot) }
@@ -37,20 +37,41 @@ pub fn View.belief(self, cell: Cell) -> Belief {
 
   if @glider.felt.get(cell) is some(lift) { return Belief { climb: glider.climb_in(lift) } }
 
-  var total = own_weight * first_guess(@pilot, cell), weights = own_weight
-  var leader: Pilot? = none, leader_weight = 0
-  for other in @others() {
-    sign = @heeded_sign(other, cell) else continue
-    weight = if sign is :passed { passing_weight } else { @trust_in(other) }
-    total += weight * suggested_climb(sign)
-    weights += weight
-    if sign is not :passed and weight > leader_weight {
-      leader = other
-      leader_weight = weight
+  guess = first_guess(@pilot, cell)
+  hints = @others().filter_map(other => @hint_from(other, cell))
+  climb = estimate(guess, hints)
+
+  // In a tie, the earlier pilot in `Pilot.all` stays the leader.
+  var leader: Pilot? = none, lowest = climb
+  for hint in hints {
+    without = estimate(guess, hints, left_out: hint.pilot)
+    if hint.sign is not :passed and without < lowest {
+      leader = hint.pilot
+      lowest = without
     }
   }
 
-  Belief { climb: total / weights, leader }
+  Belief { climb, leader }
+}
+
+// What one pilot's visit shows, and how much that counts in an estimate.
+data Hint { pilot: Pilot, sign: Sign, weight: Int }
+
+fn estimate(guess: Int, hints: [Hint], left_out: Pilot? = none) -> Int {
+  var total = own_weight * guess, weights = own_weight
+  for hint in hints {
+    if hint.pilot == left_out { continue }
+    total += hint.weight * suggested_climb(hint.sign)
+    weights += hint.weight
+  }
+
+  total / weights
+}
+
+fn View.hint_from(self, other: Pilot, cell: Cell) -> Hint? {
+  sign = try @heeded_sign(other, cell)
+  weight = if sign is :passed { passing_weight } else { @trust_in(other) }
+  Hint { pilot: other, sign, weight }
 }
 
 // Returns the sign that an estimate goes by. A stay that ended short of a mark can never cost any

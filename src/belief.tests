@@ -92,6 +92,15 @@ test "the leader is whoever's circling raised the estimate most, or nobody if no
   }
 }
 
+test "in a tie, the leader is the first of You, Ines, Vera, Bruno and Otto, whoever came first" {
+  var stage = Stage.new([(cloud, 200)])
+  for pilot in [Pilot.otto, :bruno, :ines, :player] {
+    stage.go(pilot, cloud)
+    stage.circle(pilot, 3)
+    expect stage.view(:vera).belief(cloud).leader == pilot
+  }
+}
+
 test "a pilot who is caught circling in a poor climb is believed less by those who checked" {
   var stage = Stage.new([(spot(2), 50), (spot(6), 400)])
   stage.go(:vera, spot(2))

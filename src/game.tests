@@ -679,6 +679,11 @@ test "the player is only credited with a lure if their circling raised the follo
   ]
 }
 
+test "the player's guess is what they expected, but the cockpit's estimate says whom they came after" {
+  lines = debrief_after(5, ["guess b 4.9", "go b", ""])
+  expect story_under("b", lines).last() == "You came after Ines, expecting 4.9."
+}
+
 test "each follower came after whoever raised their own hopes most, who is then said to have meant it" {
   story = story_under("e", debrief_after(5, ["go b", ""]))
   expect story.map(line => line.cut_text(", and made ").0) == [
@@ -721,8 +726,9 @@ test "stories follow the common clock, and fakes show what was weighed" {
     "You came after Ines, expecting 2.6.",
   ]
 
-  h = lines.find("Under h, where the climb was +0.3:") else panic("h has a story")
-  expect lines[h + 1..h + 5].map(line => line.cut(' ').0) == ["Ines", "Bruno", "Vera", "Otto"]
+  expect lines.has("Under h, where the climb was +0.3:")
+  expect story_under("h", lines).map(line => line.cut(' ').0)
+    == ["Ines", "Bruno", "Vera", "Vera", "Otto"]
 }
 
 test "circle 10 is over on reaching cloudbase" {

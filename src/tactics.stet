@@ -9,7 +9,7 @@ import ./pilots { Pilot }
 import ./sky
 
 pub type Plan =
-  | scout(cloud: Cell)  // try a cloud that nobody has circled under
+  | scout(cloud: Cell)  // try a cloud where nobody's circling has raised the estimate
   | follow(cloud: Cell, leader: Pilot)
   | fake  // circle in a poor climb, to draw others to it
   | climb

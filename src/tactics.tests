@@ -18,6 +18,16 @@ test "a pilot gives up scouting to follow a rival who circles" {
   expect decision.weighed.map(choice => choice.plan) == [:scout(left), :follow(right, :player)]
 }
 
+test "a pilot counts as scouting if the only circling there has lowered their hopes" {
+  hopeful = spot(5, 1)  // Ines likes the look of this one.
+  var stage = Stage.new([(hopeful, 200)])
+  before = stage.view(:ines).belief(hopeful).climb
+  stage.go(:vera, hopeful)
+  stage.circle(:vera, 15)
+  expect stage.view(:ines).belief(hopeful).climb < before
+  expect decide(stage.view(:ines), :glide_on).plan == :scout(hopeful)
+}
+
 test "a high pilot stops for a strong thermal, but not a weak one" {
   (lift, is_taken) = each((450, true), (150, false))
   var stage = Stage.new([(spot(4), lift), (spot(10), 0)])
