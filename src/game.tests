@@ -709,6 +709,13 @@ test "nobody fakes for a player who gave up at the start, but earlier fakes stan
   expect lines[story + 1].starts_with("Ines FAKED") and lines[story + 4].starts_with("Vera FAKED")
 }
 
+test "a rival who comes back low into a strong thermal stops again, and gets home" {
+  lines = debrief_after(19_492, [])
+  expect lines.any(line => line.starts_with("p +3.3 - 2.0 x26 "))
+  results = lines.last_items(5)[..4].map(row => row.words().list()[1..3].join(" "))
+  expect results == ["Bruno 63:50", "Vera 69:32", "Otto 71:52", "Ines 88:38"]
+}
+
 test "sinking air counts against what the air gave" {
   expect debrief_after(5, [])
     .any(line => line.contains(" Ines 72:28 ") and line.ends_with(" 4,687 m 5,520 m"))
