@@ -1,4 +1,5 @@
 import ./helpers { Find, Stage, spot }
+import ./sky { Lift, Sky }
 
 const left = spot(9, -2)
 const right = spot(7, 2)
@@ -112,4 +113,68 @@ test "a fake is worth a third as much against a pilot who carries a poor mark of
   (plain, wary) = (lure_stage(), lure_stage([find]))
   expect harm_to(plain.view(:vera), :bruno) == 54
   expect harm_to(wary.view(:vera), :bruno) == 18 * share
+}
+
+const thermal = spot(3)
+
+// Circles in made-up air until the pilot is at this height, which has to be a multiple of 20 cm.
+fn Stage.bring_to(edit self, pilot: Pilot, height: Int) {
+  edit flown = @gliders[Int(pilot)]
+  while flown.height != height {
+    lift = Lift(100 + ((height - flown.height) / 20).clamp(-100, 500))
+    flown.fly(:circle, Sky { thermals: Map.of_pairs([(flown.cell, lift)]) })
+  }
+}
+
+// The pilot makes the circles of each earlier visit to the thermal, and then arrives at this
+// height. The next cloud looks far better if the player has marked it.
+fn arrival(pilot: Pilot, lift: Lift, visits: [Int], height: Int, is_next_marked: Bool) -> Stage {
+  var stage = Stage.new([(thermal, lift), (spot(6), 400)])
+  if is_next_marked {
+    stage.go(:player, spot(6))
+    stage.circle(:player, 3)
+  }
+
+  inward: Move = :glide(:north_east, :slow)
+  for _ in 0..2 { stage.fly(pilot, inward) }
+  for circles in visits {
+    stage.fly(pilot, inward)
+    stage.circle(pilot, circles)
+    stage.fly(pilot, :glide(:south_west, :slow))
+  }
+
+  stage.bring_to(pilot, height + Speed.slow.loss() - lift / 5 * Speed.slow.seconds)
+  stage.fly(pilot, inward)
+  expect stage.view(pilot).glider.height == height
+  stage
+}
+
+type Metres = Int where 20 <= it <= 600
+
+test "a low return to a good climb is flown as a first visit, unless it would be a third stop" (
+  drawn_lift: Lift,
+  drawn_metres: Metres,
+  is_next_marked: Bool,
+) {
+  pilot = each(pilots.rivals())
+  visits: List<Int> = each([0], [1], [3], [0, 0], [0, 2], [2, 0, 0], [1, 1], [2, 0, 1])
+  for lift in [drawn_lift, 199, 200] {
+    for height in [100 * drawn_metres, 24_980, 25_000] {
+      var back = arrival(pilot, lift, visits, height, is_next_marked)
+      if lift < 200 or height >= 25_000 or visits.count(circles => circles > 0) == 2 {
+        expect decide(back.view(pilot), :glide_on).plan is not :climb
+        continue
+      }
+
+      // The whole stay is the same, though it soon rises above 250 m.
+      var first = arrival(pilot, lift, [], height, is_next_marked)
+      loop {
+        decision = decide(first.view(pilot), :glide_on)
+        expect decide(back.view(pilot), :glide_on) == decision
+        if decision.move is not :circle { break }
+        first.circle(pilot, 1)
+        back.circle(pilot, 1)
+      }
+    }
+  }
 }
