@@ -34,6 +34,7 @@
 19. Once I'm no longer seen circling, a single circle of mine weighs no more in any estimate than a visit
     without one. The same goes for every rival.
 20. Nobody is said to have come after a pilot whose circling didn't raise their estimate.
+21. No rival stops in a thermal more than twice, and every rival's flight ends.
 
 ## Other rules
 The game's `rules` page gives the sink rates and how the air behaves.
@@ -79,7 +80,9 @@ The game's `rules` page gives the sink rates and how the air behaves.
   first rival to fly on past it, or one who leaves it after three circles or fewer. For any other on the
   panel, it's the first rival to make two circles there.
 - An order that's refused, a page, a guess and a change of speed take no time.
-- A computer pilot never heads for a cloud that it has felt, or stops in a thermal twice.
+- A computer pilot never heads for a cloud that it has felt. If it comes back into a thermal of 1 m/s or more, and
+  that glide ends below 250 m, it weighs the climb as on a first visit, unless it has already stopped there twice.
+  On any other return it doesn't climb, and only fakes if it has never stopped there. A stop is a run of circles.
 - In flight, `quit` or the end of the input gives up the race. The rivals fly on, and the debrief is printed.
   From that second they see the player as landed where they are, even at the start. Moves chosen in that
   second or later allow for it, and earlier ones stand. The player's circles stay counted, as a stay that

@@ -596,22 +596,41 @@ test "each fake shows what was weighed as it began, and each stay its circles an
   expect shown == expected
 }
 
-fn expect_no_second_stop(race: Race) {
+// Returns the first circle of each of a glider's stops.
+fn stops_of(flown: Glider) -> List<Entry> {
+  runs = flown.log.chunks_by(entry => entry.move is :circle)
+  runs.filter_map(run => if run[0].move is :circle { run[0] } else { none })
+}
+
+fn expect_few_stops(race: Race) {
   for rival in race.secrets().rivals {
-    runs = rival.glider.log.chunks_by(entry => entry.move is :circle)
-    stops = runs.filter_map(run => if run[0].move is :circle { run[0].cell } else { none })
-    expect Set.of(stops).size == stops.size
+    for cell, stops in stops_of(rival.glider).group_by(stop => stop.cell) {
+      expect stops.size <= 2
+      if stops.get(1) is some(second) {
+        expect second.height < 25_000 and race.secrets().day.sky.thermals.get(cell) is some(200..)
+      }
+    }
   }
 }
 
-test "no rival stops in a thermal twice" (morning: Morning, whims: List<Whim>) {
-  expect_no_second_stop(play(morning, whims, none).race)
+test "no rival stops in a thermal more than twice, or again unless it's good and they're low" (
+  morning: Morning,
+  whims: List<Whim>,
+) {
+  expect_few_stops(play(morning, whims, none).race)
+}
+
+test "a rival who does stop in a thermal again keeps to the same limits" {
+  race = play(Morning { seed: 19_492 }, [], 0).race
+  cells = stops_of(race.secrets().rivals[0].glider).map(stop => stop.cell)
+  expect Set.of(cells).size < cells.size
+  expect_few_stops(race)
 }
 
 // These were the only days below 100,000 on which a search found it.
 test "a rival who comes back through a thermal doesn't stop again to fake" {
   seed = each(16_443, 18_377, 46_549, 83_921, 90_237)
-  expect_no_second_stop(play(Morning { seed }, [], 0).race)
+  expect_few_stops(play(Morning { seed }, [], 0).race)
 }
 
 // Returns each pilot's moves that have ended by the time that the player's latest has.

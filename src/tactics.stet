@@ -47,6 +47,10 @@ const disappointment_seconds = 60
 // Below this height a pilot slows down to stretch the glide.
 const stretching_height = 40_000
 
+// A pilot who arrives below this height will stop in a thermal that they've been in before.
+const desperate_height = 25_000
+const most_stops = 2
+
 pub fn decide(view: View, previous: Plan) -> Decision {
   require view.glider.status is :flying
 
@@ -98,7 +102,7 @@ fn speed_for(climb: Int) -> Speed {
 fn should_climb(view: View, next: Plan?) -> Bool {
   own = view.glider
   climb = own.climb_here() else return false
-  if climb <= 0 or own.height >= sky.cloudbase or has_come_back(own) { return false }
+  if climb <= 0 or own.height >= sky.cloudbase or not may_stop(own, climb) { return false }
   cloud = next?.cloud() else return true  // There's nowhere else to go.
 
   is_much_better = view.belief(cloud).climb >= max(climb + 80, 220)
@@ -107,16 +111,33 @@ fn should_climb(view: View, next: Plan?) -> Bool {
   not is_much_better and climb >= (own.height - 42_000) / 300
 }
 
-// A pilot never stops in a thermal twice. That limits the height they can gain, so every flight
-// ends.
+// A pilot who comes back into a thermal only stops if they're low and it's good, and never for a
+// third time. That limits the height they can gain, so every flight ends.
+fn may_stop(own: Glider, climb: Int) -> Bool {
+  if earlier_stops(own) >= most_stops { return false }
+  not has_come_back(own) or (climb >= belief.poor_climb and arrival_height(own) < desperate_height)
+}
+
 fn has_come_back(own: Glider) -> Bool {
   own.log.count(entry => entry.cell == own.cell and entry.move is not :circle) > 1
 }
 
-// Returns true if the pilot circled here, and has been away since.
-fn has_stopped_before(own: Glider) -> Bool {
-  arrival = own.log.find_last_where(entry => entry.move is not :circle) else return false
-  own.log[..arrival].any(entry => entry.cell == own.cell and entry.move is :circle)
+// Returns the height at which the pilot's latest glide ended, before any circles since.
+fn arrival_height(own: Glider) -> Int {
+  arrival = own.log.find_last_where(entry => entry.move is not :circle)
+    else panic("a pilot who has come back has glided")
+  own.log.get(arrival + 1)?.height else own.height
+}
+
+// Counts the times that the pilot has circled here and then left.
+fn earlier_stops(own: Glider) -> Int {
+  var stops = 0
+  for at in 1..own.log.size {
+    (entry, next) = (own.log[at - 1], own.log[at])
+    if entry.cell == own.cell and entry.move is :circle and next.move is not :circle { stops += 1 }
+  }
+
+  stops
 }
 
 // Returns the best cloud to scout and the best one to follow somebody to, where there are any.
@@ -171,7 +192,7 @@ fn weigh_fake(view: View) -> Choice? {
   own = view.glider
   climb = try own.climb_here()
   circles = belief.convincing_circles - own.circles_in(own.cell)
-  if climb >= belief.poor_climb or circles <= 0 or has_stopped_before(own) { return none }
+  if climb >= belief.poor_climb or circles <= 0 or earlier_stops(own) > 0 { return none }
 
   gain = circles * glider.circle_seconds * climb
   if own.height + gain < view.pilot.reserve + faking_margin { return none }
