@@ -716,6 +716,15 @@ test "a rival who comes back low into a strong thermal stops again, and gets hom
   expect results == ["Bruno 63:50", "Vera 69:32", "Otto 71:52", "Ines 88:38"]
 }
 
+test "a fake that turns into a real climb is told as both, and still counts as a fake" {
+  lines = debrief_after(8248, [])
+  story = story_under("o", lines)
+  expect story[0] == "Bruno FAKED a climb, then meant it, and made 13 circles from 471 m."
+  expect story[1].starts_with("Seconds to gain: faking 29, and then ")
+  expect story.has("Vera FAKED a climb, and made 3 circles from 797 m.")
+  expect lines.any(line => line.starts_with("Bruno scouted ") and line.ends_with(" faked at 1."))
+}
+
 test "sinking air counts against what the air gave" {
   expect debrief_after(5, [])
     .any(line => line.contains(" Ines 72:28 ") and line.ends_with(" 4,687 m 5,520 m"))
