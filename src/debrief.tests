@@ -99,3 +99,44 @@ test "a tie in a story goes to the player, and then by that day's start order" {
   stays = story.lines().filter(line => line.contains(" made "))
   expect stays.map(line => line.trim().cut(' ').0) == ["You", "Otto", "Ines"]
 }
+
+type Purpose = fake | climb
+
+// Ines glides to each of the day's clouds in turn, and makes one circle there for each purpose.
+fn flight_with(stays: [List<Purpose>], day: Day) -> Flight {
+  var flown = Glider.new(), diary = Diary.new()
+  weighed: List<tactics.Choice> = [tactics.Choice { plan: :fake, value: 1 }]
+  for at, cloud in day.chart.clouds {
+    while flown.cell != cloud.cell { flown.fly(flown.toward(cloud.cell, :cruise), day.sky) }
+    for purpose in stays[at] {
+      flown.fly(:circle, day.sky)
+      plan: tactics.Plan = if purpose is :fake { :fake } else { :climb }
+      diary.note_move(tactics.Decision { plan, move: :circle, weighed }, cloud.cell)
+    }
+  }
+
+  Flight { pilot: :ines, start: 0, glider: flown, diary }
+}
+
+test "a faker is said to have then meant it just where a real circle followed a fake one" (
+  first: List<Purpose>,
+  second: List<Purpose>,
+) {
+  day = day_with([(spot(2), 150), (spot(4), 150)])
+  stays = [first, second]
+  flight = flight_with(stays, day)
+  for at, cloud in day.chart.clouds {
+    story = lure_story(day, [flight], cloud)
+    began = stays[at].find(:fake) else {
+      expect story is none
+      continue
+    }
+
+    sequel = if stays[at][began..].has(:climb) { ", then meant it" } else { "" }
+    lines = (story else panic("a fake has a story")).lines()
+    expect lines[1].starts_with("  Ines FAKED a climb{sequel}, and made {stays[at].size} circle")
+    expect lines.size == 3 and lines[2].starts_with("    Seconds to gain: ")
+  }
+
+  expect habits(flight).ends_with(" faked at {stays.count(stay => stay.has(:fake))}.")
+}

@@ -448,16 +448,24 @@ test "the debrief owns up to every fake and no other, and counts each rival's ha
   morning: Morning,
   whims: List<Whim>,
 ) {
-  race = play(morning, whims, none).race
+  expect_true_fakes(play(morning, whims, none).race)
+}
+
+test "the debrief owns up to a fake that turned into a real climb" {
+  expect_true_fakes(play(Morning { seed: 8248 }, [], 0).race)
+}
+
+fn expect_true_fakes(race: Race) {
   chart = race.secrets().day.chart
   var fakes = List<Text>(), habits = List<Text>()
   for pilot, plans in plans_in(race) {
     log = copy gliders_of(race)[Int(pilot)].log
-    var faked = Set<Cell>(), scouted = 0, followed = 0
+    var faked = Set<Cell>(), meant = Set<Cell>(), scouted = 0, followed = 0
     for move, plan in plans {
       cell = log[move].cell
       match plan {
         :fake => _ = faked.add(cell)
+        :climb if faked.has(cell) => _ = meant.add(cell)
         :scout(aim) if aim == cell => scouted += 1
         :follow(aim, _) if aim == cell => followed += 1
         else => {}
@@ -468,7 +476,8 @@ test "the debrief owns up to every fake and no other, and counts each rival's ha
       circles = log.filter(entry => entry.cell == cell and entry.move is :circle)
       stay = "{circles.size.with_noun("circle")} from {units.metres(circles[0].height)}"
       letter = chart.cloud_at(cell)?.letter else panic("a fake is under a cloud")
-      fakes.push("{letter}: {pilot.title} FAKED a climb, and made {stay}.")
+      sequel = if meant.has(cell) { ", then meant it" } else { "" }
+      fakes.push("{letter}: {pilot.title} FAKED a climb{sequel}, and made {stay}.")
     }
 
     visits = "scouted {scouted.with_noun("cloud")}, followed somebody to {followed}"
@@ -497,7 +506,9 @@ test "a rival is said to have meant it just where somebody came after them, and 
     }
   }
 
-  honest = told(" meant it", race).map(line => copy line.cut_text(" meant it").0)
+  honest = told(" meant it", race)
+    .filter(line => not fakes.has(line))
+    .map(line => copy line.cut_text(" meant it").0)
   expect honest == expected.sorted()
 }
 
