@@ -51,6 +51,8 @@ The game's `rules` page gives the sink rates and how the air behaves.
 - A cloud's story tells of pilots in the order in which they first reached it, on the common clock. In a
   tie the player comes first, and then the rivals in that day's starting order. A fake shows the figures
   that the pilot weighed as it began.
+- A rival who fakes, and then makes even one circle there in earnest, "FAKED a climb, then meant it". That line
+  has all of their circles, and still counts as a fake. One who only fakes after climbing just "FAKED a climb".
 - The debrief says that a pilot "came after" another if they reached a climb of under 1 m/s that they
   were heading for, expecting more than 1 m/s, where the other had circled. Crossing it doesn't count.
 - Of those who circled, the one named is the pilot without whose visit the follower's estimate would have been

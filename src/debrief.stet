@@ -157,7 +157,8 @@ fn motive(flight: Flight, cloud: Cell, has_lured: Bool) -> List<Text> {
   stay = "{flight.glider.circles_in(cloud).with_noun("circle")} from {units.metres(first.height)}"
   if flight.pilot is :player { return ["You made {stay}."] }
   if flight.diary.fakes.first_where(fake => fake.cloud == cloud) is some(fake) {
-    return ["{flight.pilot.title} FAKED a climb, and made {stay}.", "  {reckoning(fake)}"]
+    sequel = if fake.became_real { ", then meant it" } else { "" }
+    return ["{flight.pilot.title} FAKED a climb{sequel}, and made {stay}.", "  {reckoning(fake)}"]
   }
 
   if has_lured { ["{flight.pilot.title} meant it, and made {stay}."] } else { [] }

@@ -4,7 +4,11 @@ import ./hex { Cell }
 import ./tactics { Choice, Decision, Plan }
 
 // A fake, with the choices that were weighed as it began. The fake itself is the last.
-pub data Fake { cloud: Cell, weighed: List<Choice> }
+pub data Fake {
+  cloud: Cell,
+  weighed: List<Choice>,
+  became_real: Bool = false,  // true once the pilot has gone on to circle there in earnest
+}
 
 pub type Diary {
   // The last belief about each cloud before the pilot felt it, or put it out of mind.
@@ -83,5 +87,9 @@ pub fn Diary.note_move(edit self, decision: Decision, cell: Cell) {
   if decision.plan.cloud() == cell { @visits[cell] = decision.plan }
   if decision.plan is :fake and not @fakes.any(fake => fake.cloud == cell) {
     @fakes.push(Fake { cloud: cell, weighed: decision.weighed })
+  }
+
+  if decision.plan is :climb and edit @fakes.first_where(fake => fake.cloud == cell) is some(fake) {
+    fake.became_real = true
   }
 }
