@@ -588,6 +588,14 @@ test "the debrief has what the player expected of a far cloud that they set out 
   expect row_of(game.reply("quit"), "k")[2] == "1.0"
 }
 
+test "a cloud that the player only comes near as they land has no belief" {
+  var game = game_after(27_180, ["direct s", "", ""])
+  report = game.reply("")
+  u = game.race.player_view().chart.clouds[20]
+  expect report.starts_with("You land in a field, 88 km from the finish.")
+  expect game.race.player.cell.distance(u.cell) == 1 and believed_of(report, u.letter) == "-"
+}
+
 test "the debrief has what a rival expected of a cloud that they set out for and never reached" {
   (day, letter, believed) = each((1046, "y", "0.9"), (157, "n", "1.9"))
   var game = Game.new(day)
