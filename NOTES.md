@@ -1,12 +1,5 @@
 # Notes
 
-## Open question
-- Should `marks` give away climbs that I haven't felt? Its ticket has each pilot count every thermal that
-  they've been inside, and that clashes with rule 4. On day 5, after `circle 3` at the start, Vera's 0/1 for
-  Ines would tell me that b is poor from 5 km away. So rule 4 stands, and the page leaves out today's marks in
-  thermals that I haven't been inside. Counting them would mean giving up rule 4 for the player, and the proof
-  that no page depends on unfelt air.
-
 ## Rules that must always hold
 1. My height changes only by the published sink rates and the air that I really flew through. The same
    goes for every rival.
@@ -85,6 +78,8 @@ The game's `rules` page gives the sink rates and how the air behaves.
 - A computer pilot never heads for a cloud that it has felt. If it comes back into a thermal of 1 m/s or more, and
   that glide ends below 250 m, it weighs the climb as on a first visit, unless it has already stopped there twice.
   On any other return it doesn't climb, and only fakes if it has never stopped there. A stop is a run of circles.
+- A low rival may fly far back along the course for a climb.
+- Pilots who are waiting to start count as worth fooling.
 - In flight, `quit` or the end of the input gives up the race. The rivals fly on, and the debrief is printed.
   From that second they see the player as landed where they are, even at the start. Moves chosen in that
   second or later allow for it, and earlier ones stand. The player's circles stay counted, as a stay that
