@@ -63,6 +63,8 @@ pub data Entry { move: Move, height: Int, cell: Cell, air: Int }
 
 pub spec fn Entry.gain(self) -> Int { (@air - @move.sink()) * @move.seconds() }
 
+pub fn Entry.is_circle_in(self, cell: Cell) -> Bool { @move is :circle and @cell == cell }
+
 // Returns true if the move took up at this cell and height.
 spec fn Entry.starts_at(self, cell: Cell, height: Int) -> Bool {
   @height == height and cell.steps_to(@cell) == if @move is :circle { 0 } else { 1 }
@@ -79,6 +81,14 @@ spec fn is_track(log: [Entry], cell: Cell, height: Int) -> Bool {
     })
     and last.cell == cell
     and last.height + last.gain() == height
+}
+
+// Counts the runs of circles in this cell, including one that's under way.
+pub spec fn stops_in(log: [Entry], cell: Cell) -> Int {
+  last = log.last() else return 0
+  before = log[..log.size - 1]
+  was_circling = before.last() is some(entry) and entry.is_circle_in(cell)
+  stops_in(before, cell) + if last.is_circle_in(cell) and not was_circling { 1 } else { 0 }
 }
 
 pub type Status = flying | landed | finished

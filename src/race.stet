@@ -22,6 +22,13 @@ pub data Rival {
 // Returns the second at which the rival's latest move ends, or at which they start.
 pub fn Rival.due(self) -> Int { @start + @glider.clock }
 
+// Returns true if the glider has stopped nowhere more than twice.
+spec fn has_few_stops(flown: Glider) -> Bool {
+  opaque
+
+  every cell: Cell { glider.stops_in(flown.log, cell) <= 2 }
+}
+
 // Chooses and flies the rival's next move, if it's time for one.
 fn Rival.tick(edit self, now: Int, day: Day, seen: Lookout) {
   spec has_turn = (old @glider).status is :flying and old @start + (old @glider).clock == now
@@ -30,6 +37,8 @@ fn Rival.tick(edit self, now: Int, day: Day, seen: Lookout) {
   } else {
     identical(self, old self)
   }
+
+  claim if has_few_stops(old @glider) { has_few_stops(@glider) }
 
   spec outlook = View { pilot: old @pilot, glider: old @glider, chart: day.chart, lookout: seen }
   claim @diary.has_no_hindsight(old @diary, outlook, @glider.cell)
@@ -58,6 +67,7 @@ fn Rival.ticked(self, now: Int, day: Day, seen: Lookout) -> Rival {
 // The race without the player's glider, which the rivals' code is never given.
 pub type Field { rivals: List<Rival>, lookout: Lookout, now: Int = 0 }
   claim every rival in @rivals { rival.pilot is not :player }
+  claim every rival in @rivals { has_few_stops(rival.glider) }
 
 fn Field.new(order: StartOrder, take carried: Marks = Marks {}) -> Field {
   rivals = pilots.rivals().map(pilot => Rival { pilot, start: order.start_of(pilot) })

@@ -3,7 +3,7 @@
 import ./belief { View }
 import ./course { longest_detour }
 import ./final_glide
-import ./glider { Glider, Move, Speed }
+import ./glider { Glider, Move, Speed, stops_in }
 import ./hex { Cell }
 import ./pilots { Pilot }
 import ./sky
@@ -57,6 +57,11 @@ pub fn decide(view: View, previous: Plan) -> Decision {
   claim if result.plan.cloud() is some(cloud) { not view.glider.felt.has(cloud) }
   claim if result.plan is :fake {
     any other in view.others() { could_be_lured(view, other) }
+  }
+
+  // No circle begins a third stop.
+  claim if result.move is :circle {
+    view.glider.is_circling() or stops_in(view.glider.log, view.glider.cell) < 2
   }
 
   own = view.glider
@@ -131,10 +136,17 @@ fn arrival_height(own: Glider) -> Int {
 
 // Counts the times that the pilot has circled here and then left.
 fn earlier_stops(own: Glider) -> Int {
+  claim own.is_circling() or result == stops_in(own.log, own.cell)
+
   var stops = 0
   for at in 1..own.log.size {
-    (entry, next) = (own.log[at - 1], own.log[at])
-    if entry.cell == own.cell and entry.move is :circle and next.move is not :circle { stops += 1 }
+    invariant own.log.is_empty()
+      or stops_in(own.log[..at], own.cell)
+        == stops + if own.log[at - 1].is_circle_in(own.cell) { 1 } else { 0 }
+
+    if own.log[at - 1].is_circle_in(own.cell) and not own.log[at].is_circle_in(own.cell) {
+      stops += 1
+    }
   }
 
   stops
