@@ -37,15 +37,27 @@ pub fn View.belief(self, cell: Cell) -> Belief {
 
   if @glider.felt.get(cell) is some(lift) { return Belief { climb: glider.climb_in(lift) } }
 
-  guess = first_guess(@pilot, cell)
-  hints = @others().filter_map(other => @hint_from(other, cell))
+  weigh(first_guess(@pilot, cell), @hints(cell))
+}
+
+// What one pilot's visit shows, and how much that counts in an estimate.
+data Hint { pilot: Pilot, sign: Sign, weight: Int }
+
+fn weigh(guess: Int, hints: [Hint]) -> Belief {
+  claim result.climb == estimate(guess, hints)
+  claim if result.leader is some(leader) {
+    hints.any(hint => hint.pilot == leader and hint.sign is not :passed)
+      and estimate(guess, hints.filter(other => other.pilot != leader)) < result.climb
+  }
+
   climb = estimate(guess, hints)
 
   // In a tie, the earlier pilot in `Pilot.all` stays the leader.
   var leader: Pilot? = none, lowest = climb
   for hint in hints {
-    without = estimate(guess, hints, left_out: hint.pilot)
-    if hint.sign is not :passed and without < lowest {
+    if hint.sign is :passed { continue }
+    without = estimate(guess, hints.filter(other => other.pilot != hint.pilot))
+    if without < lowest {
       leader = hint.pilot
       lowest = without
     }
@@ -54,18 +66,18 @@ pub fn View.belief(self, cell: Cell) -> Belief {
   Belief { climb, leader }
 }
 
-// What one pilot's visit shows, and how much that counts in an estimate.
-data Hint { pilot: Pilot, sign: Sign, weight: Int }
-
-fn estimate(guess: Int, hints: [Hint], left_out: Pilot? = none) -> Int {
+fn estimate(guess: Int, hints: [Hint]) -> Int {
   var total = own_weight * guess, weights = own_weight
   for hint in hints {
-    if hint.pilot == left_out { continue }
     total += hint.weight * suggested_climb(hint.sign)
     weights += hint.weight
   }
 
   total / weights
+}
+
+fn View.hints(self, cell: Cell) -> List<Hint> {
+  @others().filter_map(other => @hint_from(other, cell))
 }
 
 fn View.hint_from(self, other: Pilot, cell: Cell) -> Hint? {
@@ -177,4 +189,94 @@ pub proof fn trust_rests_on_own_finds(a: View, b: View, other: Pilot) {
   }
 
   claim a.trust_in(other) == b.trust_in(other)
+}
+
+// Returns true if one pilot knows the same in both views, apart from this visit to this cell.
+spec fn View.agrees_apart_from(self, other: View, visitor: Pilot, cell: Cell) -> Bool {
+  @pilot == other.pilot
+    and identical(@glider, other.glider)
+    and @lookout.agrees_apart_from(other.lookout, visitor, cell)
+}
+
+// Once a pilot isn't seen circling in a cell, one circle there gives the same belief as none.
+pub proof fn one_circle_fools_nobody(a: View, b: View, visitor: Pilot, cell: Cell) {
+  require a.agrees_apart_from(b, visitor, cell)
+  require a.lookout.circles_seen(visitor, cell) == 1, b.lookout.circles_seen(visitor, cell) == 0
+
+  spec seen = a.lookout.last_seen(visitor)
+
+  require seen.cell != cell or not seen.is_circling or seen.status is not :flying
+
+  claim if a.belief(cell) returns with_circle {
+    if b.belief(cell) returns without { with_circle == without }
+  }
+
+  if a.glider.felt.has(cell) { return }
+  if a.hints(cell) returns _ and b.hints(cell) returns _ {
+    prove every other in a.others() { a.hint_from(other, cell) == b.hint_from(other, cell) } by {
+      trust_rests_on_own_finds(a, b, other)
+    }
+
+    filter_map_same(
+      a.others(),
+      other => a.hint_from(other, cell),
+      other => b.hint_from(other, cell),
+    )
+  }
+}
+
+proof fn filter_map_same(others: [Pilot], f: fn(Pilot) -> Hint?, g: fn(Pilot) -> Hint?) {
+  require every other in others { f(other) == g(other) }
+
+  claim others.filter_map(f) == others.filter_map(g)
+
+  if others.size > 0 { filter_map_same(others[..others.size - 1], f, g) }
+}
+
+// A leader has circled there, and the estimate would have been lower without their visit.
+pub proof fn leader_raised_the_estimate(a: View, b: View, visitor: Pilot, cell: Cell) {
+  require a.agrees_apart_from(b, visitor, cell), b.lookout.circles_seen(visitor, cell) is none
+
+  claim if a.belief(cell) returns with_visit {
+    if b.belief(cell) returns without {
+      if with_visit.leader == visitor {
+        (a.lookout.circles_seen(visitor, cell) else 0) != 0 and without.climb < with_visit.climb
+      }
+    }
+  }
+
+  if a.glider.felt.has(cell) { return }
+  if a.hints(cell) returns _ and b.hints(cell) returns _ {
+    prove every other in a.others() {
+      b.hint_from(other, cell) == if other == visitor { none } else { a.hint_from(other, cell) }
+    } by {
+      trust_rests_on_own_finds(a, b, other)
+    }
+
+    filter_map_without(
+      a.others(),
+      other => a.hint_from(other, cell),
+      other => b.hint_from(other, cell),
+      visitor,
+    )
+  }
+}
+
+proof fn filter_map_without(
+  others: [Pilot],
+  f: fn(Pilot) -> Hint?,
+  g: fn(Pilot) -> Hint?,
+  visitor: Pilot,
+) {
+  require every other in others {
+    g(other) == if other == visitor { none } else { f(other) }
+  }
+
+  require every other in others {
+    if f(other) is some(hint) { hint.pilot == other }
+  }
+
+  claim others.filter_map(g) == others.filter_map(f).filter(hint => hint.pilot != visitor)
+
+  if others.size > 0 { filter_map_without(others[..others.size - 1], f, g, visitor) }
 }

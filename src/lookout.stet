@@ -85,6 +85,20 @@ pub spec fn Lookout.has_same_circles(self, other: Lookout, pilot: Pilot) -> Bool
   }
 }
 
+// Returns true if both have seen the same, apart from this pilot's visit to this cell.
+pub spec fn Lookout.agrees_apart_from(self, other: Lookout, pilot: Pilot, cell: Cell) -> Bool {
+  identical(@carried, other.carried)
+    and identical(@latest, other.latest)
+    and every key: (Pilot, Cell) {
+      key == (pilot, cell) or @circles.get(key) == other.circles.get(key)
+    }
+}
+
+// Returns none if the pilot hasn't been seen in this cell.
+pub spec fn Lookout.circles_seen(self, pilot: Pilot, cell: Cell) -> Int? {
+  @circles.get((pilot, cell))
+}
+
 pub fn Lookout.has_started(self, pilot: Pilot) -> Bool { @latest.has(pilot) }
 
 pub fn Lookout.has_visited(self, pilot: Pilot, cell: Cell) -> Bool { @circles.has((pilot, cell)) }
