@@ -1,28 +1,14 @@
-import ./helpers { marks_in }
-import ./points
 import ./lookout
+import ./points
+import ./screens { below, marks_in, squeezed }
 
 const between_days = "Your order? (next, standings, quit)"
 
-// Gives these orders, and returns the last reply's lines with single spaces.
-fn Contest.told(edit self, lines: [Str]) -> List<Text> {
-  var reply = ""
-  for line in lines { reply = @reply(line) }
-  squeezed(reply)
+fn times_in(report: Str) -> List<Text> {
+  below("RESULTS", report)[1..6].map(row => row.words().list()[1..3].join(" "))
 }
 
-fn squeezed(text: Str) -> List<Text> { text.lines().map(line => line.words().list().join(" ")) }
-
-// Returns the lines after the first that begins with this heading.
-fn below(heading: Str, lines: [Text]) -> [Text] {
-  lines[(lines.find_where(line => line.starts_with(heading)) else panic("no heading")) + 1..]
-}
-
-fn times_in(lines: [Text]) -> List<Text> {
-  below("RESULTS", lines)[1..6].map(row => row.words().list()[1..3].join(" "))
-}
-
-fn rivals_on_panel(lines: [Text]) -> [Text] { below("Final glide", lines)[..4] }
+fn rivals_on_panel(page: Str) -> List<Text> { copy below("Final glide", page)[..4] }
 
 const day_5: List<Text> = ["go b", "", "quit"]
 
@@ -75,15 +61,15 @@ test "between days, every other order is refused and changes nothing" {
     "next day",
     "quit now",
   )
-  expect contest.told([line])
+  expect contest.reply(line).lines()
     == ["That isn't an order between days. Type next to fly the next one.", between_days]
   expect contest == before
 }
 
 test "the second day has the first day's marks and the new start order" {
   var contest = contest_after(5, 3, day_5)
-  opening = contest.told([" NEXT "])
-  expect opening[..4] == [
+  opening = contest.reply(" NEXT ")
+  expect opening.lines()[..4] == [
     "CIRCLING IN WEAK AIR, day 6",
     "",
     "This is day 2 of 3.",
@@ -96,8 +82,8 @@ test "the second day has the first day's marks and the new start order" {
   expect not panel[2..].any(line => line.contains("marked"))
   expect below("cloud km", opening).any(row => row.starts_with("d ") and row.contains(" 2.2? "))
 
-  report = contest.told(["quit"])
-  expect report.count(line => line.ends_with(" faked at 0.")) == 4
+  report = contest.reply("quit")
+  expect report.lines().count(line => line.ends_with(" faked at 0.")) == 4
   expect times_in(report) == ["Vera 63:04", "Otto 66:42", "Ines 66:54", "Bruno 67:00", "You gave"]
   expect below("STANDINGS", report)[1..8] == [
     "1 Ines 1,000 924 1,924",
@@ -114,7 +100,7 @@ test "marks last for one day, and the last day names the winner" {
   var contest = contest_after(5, 3, day_5 + ["next", "quit"])
   expect not contest.reply("next").contains("has marked")
 
-  report = contest.told(["quit"])
+  report = contest.reply("quit")
   expect times_in(report) == ["Vera 61:24", "Bruno 63:10", "Otto 66:20", "Ines 70:32", "You gave"]
   expect below("STANDINGS", report)[1..] == [
     "1 Bruno 952 922 965 2,839",
@@ -134,8 +120,8 @@ const day_12: List<Text> = [
 
 test "a player who leads starts first, at cruise, with everybody's marks on the panel" {
   var contest = contest_after(12, 3, day_12[..9])
-  report = contest.told([day_12[9]])
-  expect report[0].starts_with("You cross the line in 59:10")
+  report = contest.reply(day_12[9])
+  expect report.lines()[0].starts_with("You cross the line in 59:10")
   expect below("STANDINGS", report)[1..] == [
     "1 You 1,000 1,000",
     "2 Vera 914 914",
@@ -152,8 +138,8 @@ test "a player who leads starts first, at cruise, with everybody's marks on the 
     between_days,
   ]
 
-  opening = contest.told(["next"])
-  expect opening.any(line => line.starts_with("== 0:00 | 1,000 m | cruise |"))
+  opening = contest.reply("next")
+  expect opening.lines().any(line => line.starts_with("== 0:00 | 1,000 m | cruise |"))
   expect rivals_on_panel(opening) == [
     "Ines at the start (has marked 1 good, 0 poor)",
     "Vera at the start (has marked 5 good, 1 poor)",
@@ -187,8 +173,8 @@ test "marks adds today's finds to yesterday's, in the same order whoever starts 
 }
 
 test "a leader's fake draws those who trust them, and costs that trust tomorrow" {
-  var contest = contest_after(12, 3, day_12)
-  report = contest.told(["next", "go a", "circle 3", "quit"])
+  var contest = contest_after(12, 3, day_12 + ["next", "go a", "circle 3"])
+  report = contest.reply("quit")
   expect below("Under a,", report).filter(line => line.contains(" came after "))[..4] == [
     "Vera came after you, expecting 2.6.",
     "Otto came after you, expecting 2.8.",
@@ -204,7 +190,7 @@ test "a leader's fake draws those who trust them, and costs that trust tomorrow"
   expect totals == ["Vera 1,890", "Otto 1,855", "Bruno 1,180", "You 1,020", "Ines 480"]
   expect below("Your marks", report)[..4].all(line => line.ends_with(" 0 good, 1 poor"))
 
-  panel = rivals_on_panel(contest.told(["next"]))
+  panel = rivals_on_panel(contest.reply("next"))
   expect panel[0] == "Ines at the start" and panel[1].ends_with(" (has marked 0 good, 1 poor)")
   expect not panel[2..].any(line => line.contains("marked"))
 }
@@ -214,7 +200,7 @@ test "equal totals share a place and keep their order, and a contest that's cut 
   second_day = contest.reply("next")
   expect second_day.contains("Start order: Otto, Bruno, Vera, Ines, You.")
 
-  table = below("STANDINGS", contest.told(["quit"]))
+  table = below("STANDINGS", contest.reply("quit"))
   for row, (name, total) in [("1 Otto ", " 1,936"), ("1 Ines ", " 1,936"), ("3 Vera ", " 1,598")] {
     expect table[row + 1].starts_with(name) and table[row + 1].ends_with(total)
   }
@@ -226,43 +212,43 @@ test "equal totals share a place and keep their order, and a contest that's cut 
 
 test "the end of the input on the last day scores it, and names the winner" {
   var contest = contest_after(16_959, 3, ["quit", "next", "quit", "next"])
-  report = squeezed(contest.end())
+  report = contest.end()
   expect times_in(report)[0] == "Vera 74:12" and times_in(report).has("Ines 107:16")
 
   table = below("STANDINGS", report)
   expect table[1].starts_with("1 Otto ") and table[1].ends_with(" 2,768")
   expect table.any(row => row.contains(" Ines ") and row.ends_with(" 500 2,436"))
-  expect report.last() == "Otto wins the contest." and contest.is_over
+  expect report.lines().last() == "Otto wins the contest." and contest.is_over
 }
 
 test "standings and next keep an interrupted order, and the end of the input scores the day" {
   var contest = Contest.new(5, 2)
   prompt = "Your order? (an empty line carries on to b)"
   expect contest.reply("go b").contains("\n== 2:00 |")
-  expect contest.told(["standings"]) == ["There are no standings yet.", prompt]
-  expect contest.told(["next"])
+  expect contest.reply("standings").lines() == ["There are no standings yet.", prompt]
+  expect contest.reply("next").lines()
     == ["You're still flying today's race. Type quit to give it up.", prompt]
   expect contest.reply("").starts_with("== 2:30 | 799 m |")
 
-  report = squeezed(contest.end())
+  report = contest.end()
   expect below("STANDINGS", report)[5] == "5 You 20 20"
-  expect report.last() == "The contest ends after 1 of 2 days, with no winner."
+  expect report.lines().last() == "The contest ends after 1 of 2 days, with no winner."
 }
 
 test "giving up farther out than the start scores nothing" {
-  var contest = Contest.new(5, 2)
-  report = contest.told(["direct w", "", "quit"])
-  expect report[0] == "You give up, 82 km from the finish."
+  var contest = contest_after(5, 2, ["direct w", ""])
+  report = contest.reply("quit")
+  expect report.lines()[0] == "You give up, 82 km from the finish."
   expect below("STANDINGS", report)[5] == "5 You 0 0"
 }
 
 test "standings repeats what followed the last debrief, between days and in flight" {
   var contest = contest_after(12, 3, day_12[..9])
-  page = below("STANDINGS", contest.told([day_12[9]]))[..12].join("\n")
+  page = below("STANDINGS", contest.reply(day_12[9]))[..12].join("\n")
   for line in ["", "next", "go a", "circle 3"] {
     _ = contest.reply(line)
     before = copy contest
-    expect contest.told(["standings"])[1..13].join("\n") == page
+    expect squeezed(contest.reply("standings"))[1..13].join("\n") == page
     expect contest == before
   }
 }

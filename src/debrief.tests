@@ -10,6 +10,13 @@ fn lure_race(circles: Int) -> Race {
   race
 }
 
+test "the debrief has its four parts in order, and a key above the beliefs" {
+  lines = report(lure_race(0)).lines()
+  headings = ["THE REAL SKY", "BELIEF AND TRUTH", "TACTICS", "RESULTS"]
+  expect lines.filter(line => headings.has(line)) == headings
+  expect lines.has("* flew into it   x3 circled there three times   - never gave it a thought")
+}
+
 test "the player's fake raises the rivals' hopes, and the debrief says who fell for it" {
   text = report(lure_race(5))
   expect text.contains("\na        -0.5   1.0 x5   2.2 *    1.5 *    2.0 *    1.3 *\n")

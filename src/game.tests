@@ -1,7 +1,8 @@
 import ./course
-import ./helpers { marks_in, opposite_day }
+import ./helpers { opposite_day }
 import ./hex
 import ./race { moved_to }
+import ./screens { marks_in, row_of, squeezed }
 import ./tactics
 
 test "the rules publish the sink rates" {
@@ -477,11 +478,6 @@ test "on giving up, the debrief has the estimates that the panel last showed for
   }
 }
 
-fn row_of(page: Str, letter: Str) -> List<Str> {
-  line = page.lines().first_where(line => line.starts_with("{letter} ")) else panic("it's listed")
-  line.words().list()
-}
-
 test "news of the final glide names the speed that's flown, and agrees with the panel" {
   (speed, to_go) = each((Speed.slow, 36), (Speed.cruise, 27), (Speed.fast, 19))
   var game = Game { ..game_at(1, 80 - to_go), speed }
@@ -632,7 +628,7 @@ fn believed_of(report: Str, letter: Str) -> Str {
 // Gives these orders and then gives up. Returns the debrief's lines, with single spaces.
 fn debrief_after(day: Int, lines: [Str]) -> List<Text> {
   var game = game_after(day, lines)
-  game.reply("quit").lines().map(line => line.words().list().join(" "))
+  squeezed(game.reply("quit"))
 }
 
 test "the circles of a player who gives up count as a stay that has ended" {

@@ -68,13 +68,6 @@ pub fn Morning.order(self) -> StartOrder {
   StartOrder.usual().ranked_by(pilot => totals.get(pilot) else 0)
 }
 
-// Returns the entries in each row of a `marks` reply, and then any lines above the prompt.
-pub fn marks_in(reply: Str) -> List<Text> {
-  lines = reply.lines()
-  rows = lines[2..7].map(line => line.words().list()[1..].join(" "))
-  rows + lines[7..lines.size - 1].map(line => copy line)
-}
-
 pub data Stage { day: Day, gliders: List<Glider>, lookout: Lookout }
 
 pub fn Stage.new(thermals: [(Cell, Lift)], carried: [Find] = []) -> Stage {

@@ -4,11 +4,12 @@ import ./belief { View }
 import ./debrief
 import ./game { Game, race_of, sensible_line_in }
 import ./glider { Entry, Glider, Move, Speed }
-import ./helpers { Morning, Stage, marks_in, marks_of, true_leader }
+import ./helpers { Morning, Stage, marks_of, true_leader }
 import ./hex { Cell }
 import ./lookout { Lookout, sight_landed }
 import ./pilots { Pilot }
 import ./race { Race }
+import ./screens { below, marks_in }
 import ./sky { Cloud, Day }
 import ./tactics { Choice, Plan }
 import ./units
@@ -204,12 +205,6 @@ fn beliefs_in(played: Played) -> Map<(Pilot, Cell), Int> {
   beliefs
 }
 
-// Returns the lines that follow a heading, with single spaces between their words.
-fn lines_after(heading: Str, report: Str) -> List<Text> {
-  rest = report.cut_text("{heading}\n").1 else panic("the heading is there")
-  rest.lines().map(line => line.words().list().join(" "))
-}
-
 test "the debrief has what each pilot believed before finding out, and how far off that was" (
   morning: Morning,
   whims: List<Whim>,
@@ -256,7 +251,7 @@ fn expect_true_beliefs(played: Played) {
   }
 
   expected.push("off by {errors.map(own => units.rate(own.sum() / own.size)).join(" ")}")
-  expect lines_after("never gave it a thought", debrief.report(played.race))[..28] == expected
+  expect below("* flew into it", debrief.report(played.race))[..28] == expected
 }
 
 test "the debrief's map has the real air in every cell" (morning: Morning) {
@@ -296,7 +291,7 @@ test "the results have everybody's place and result, best first" (
 ) {
   race = play(morning, whims, gives_up_at).race
   gliders = gliders_of(race)
-  rows = lines_after("RESULTS", debrief.report(race))[1..]
+  rows = below("RESULTS", debrief.report(race))[1..]
   expect rows.size == 5 and rows.map(row => row[0]).is_sorted()
   for seat, flown in gliders {
     place = 1 + gliders.count(other => beats(other, flown))
@@ -321,7 +316,7 @@ fn published_cost(move: Move) -> Int {
 }
 
 fn expect_true_totals(race: Race) {
-  rows = lines_after("RESULTS", debrief.report(race).replace(",", ""))
+  rows = below("RESULTS", debrief.report(race).replace(",", ""))
   for seat, flown in gliders_of(race) {
     row = rows.first_where(row => row.contains(" {Pilot.all[seat].title} ")) else panic("no row")
     [some(km), some(circles), some(air_gave), _, some(sink_took), _] =
@@ -349,8 +344,7 @@ test "the totals account for a pilot who met only sinking air, and ended below t
   while race.player.status is :flying { race.fly(final_glide.next_move(race.player, :fast)) }
   race.fly_out()
   expect_true_totals(race)
-  expect lines_after("RESULTS", debrief.report(race)).last()
-    == "5 You landed 68 km out 12 0 -288 m 720 m"
+  expect below("RESULTS", debrief.report(race)).last() == "5 You landed 68 km out 12 0 -288 m 720 m"
 }
 
 test "whoever is said to have come after somebody expected what they really believed" (
@@ -361,7 +355,7 @@ test "whoever is said to have come after somebody expected what they really beli
   beliefs = beliefs_in(played)
   clouds = played.race.secrets().day.chart.clouds
   var cloud: Cell? = none
-  for line in lines_after("TACTICS", debrief.report(played.race)) {
+  for line in below("TACTICS", debrief.report(played.race)) {
     match line.words().list() {
       ["Under", letter, ..] => cloud = clouds.first_where(each => "{each.letter}," == letter)?.cell
       [name, "came", "after", _, "expecting", climb] => {
@@ -377,7 +371,7 @@ test "whoever is said to have come after somebody expected what they really beli
 // Returns each line of the debrief's stories that has this phrase, after its cloud's letter.
 fn told(phrase: Str, race: Race) -> List<Text> {
   var lines = List<Text>(), letter = ""
-  for line in lines_after("TACTICS", debrief.report(race)) {
+  for line in below("TACTICS", debrief.report(race)) {
     if line.strip_prefix("Under ") is some(rest) { letter = rest[..1] }
     if line.contains(phrase) { lines.push("{letter}: {line}") }
   }
@@ -521,8 +515,8 @@ fn mentions_in(race: Race) -> List<Mention> {
   for story in debrief.report(race).split_text("\nUnder ").list()[1..] {
     cloud = clouds.first_where(cloud => cloud.letter == story[..1]) else panic("it names a cloud")
     for line in story.cut_text("\n\n").0.lines()[1..] {
-      if line.strip_prefix("    ") is some(below) {
-        mentions[mentions.size - 1].below = below
+      if line.strip_prefix("    ") is some(figures) {
+        mentions[mentions.size - 1].below = figures
         continue
       }
 

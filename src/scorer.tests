@@ -3,6 +3,7 @@ import ./contest { Contest }
 import ./game { Game, sensible_line_in }
 import ./helpers { Find, marks_of }
 import ./pilots { Pilot, StartOrder }
+import ./screens { below }
 
 // The player gives `lead_in` sensible orders, then the drawn ones, and then quits.
 data Flying { lead_in: LeadIn, orders: List<Typed> }
@@ -27,12 +28,6 @@ data Scorer {
 fn Scorer.points_of(self, pilot: Pilot) -> [Int] { @points.get(pilot) else panic("it's a pilot") }
 fn Scorer.total(self, pilot: Pilot) -> Int { @points_of(pilot).sum() }
 
-// Returns the words of each line that follows a heading.
-fn rows_after(heading: Str, page: Str) -> List<List<Str>> {
-  rest = page.cut_text("{heading}\n").1 else panic("the heading is there")
-  rest.lines().map(line => line.words().list())
-}
-
 fn number(word: Str) -> Int { word.to_int() else panic("it's a number") }
 
 fn seconds_in(word: Str) -> Int? {
@@ -41,7 +36,8 @@ fn seconds_in(word: Str) -> Int? {
 }
 
 fn Scorer.read(edit self, report: Str) {
-  results = rows_after("RESULTS", report)[1..6]
+  lines = below("RESULTS", report)
+  results = lines[1..6].map(line => line.words().list())
   for row in results {
     pilot = Pilot.all.first_where(pilot => pilot.title == row[1]) else panic("it's a pilot")
     earned = match (seconds_in(row[2]), seconds_in(results[0][2])) {
@@ -61,7 +57,8 @@ fn Scorer.read(edit self, report: Str) {
     @order.push(waiting.remove(at))
   }
 
-  @finds = finds_in(rows_after("never gave it a thought", report)[1..27])
+  beliefs = below("cloud truth", report)
+  @finds = finds_in(beliefs[..26].map(line => line.words().list()))
 }
 
 // Returns each pilot's circles in one row of the belief table, or none if they weren't inside.
@@ -154,13 +151,14 @@ fn expect_true_contest(first_day: Int, days: [Flying]) {
     }
 
     scorer.read(reply)
-    shown = rows_after("STANDINGS after {index + 1} of {days.size} days", reply)
-    expect shown[..shown.size - 1].map(row => row.join(" ")) == scorer.page(days.size)
+    expect reply.contains("\nSTANDINGS after {index + 1} of {days.size} days\n")
+    shown = below("STANDINGS", reply)
+    expect shown[..shown.size - 1] == scorer.page(days.size)
     expect contest.is_over == (index + 1 == days.size)
     if contest.is_over {
       top = scorer.total(scorer.order[0])
       for pilot in Pilot.all {
-        expect shown[shown.size - 1].any(word => word.starts_with(pilot.title))
+        expect shown[shown.size - 1].words().any(word => word.starts_with(pilot.title))
           == (scorer.total(pilot) == top)
       }
     }
