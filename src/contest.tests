@@ -1,6 +1,6 @@
 import ./lookout
 import ./points
-import ./screens { below, marks_in, squeezed }
+import ./screens { below, marks_in, squeezed, story_under }
 
 const between_days = "Your order? (next, standings, quit)"
 
@@ -175,7 +175,7 @@ test "marks adds today's finds to yesterday's, in the same order whoever starts 
 test "a leader's fake draws those who trust them, and costs that trust tomorrow" {
   var contest = contest_after(12, 3, day_12 + ["next", "go a", "circle 3"])
   report = contest.reply("quit")
-  expect below("Under a,", report).filter(line => line.contains(" came after "))[..4] == [
+  expect story_under("a", report).lines().filter(line => line.contains(" came after ")) == [
     "Vera came after you, expecting 2.6.",
     "Otto came after you, expecting 2.8.",
     "Ines came after you, expecting 1.4.",

@@ -1,4 +1,5 @@
 import ./helpers { day_with, spot }
+import ./screens { story_under }
 
 // The player glides to a dead cloud that the leaders didn't try, and circles there for show.
 fn lure_race(circles: Int) -> Race {
@@ -102,9 +103,9 @@ test "a tie in a story goes to the player, and then by that day's start order" {
     flight_from(120, :ines, day),
     flight_from(0, :otto, day),
   ]
-  story = lure_story(day, flights, day.chart.clouds[0]) else panic("it has a story")
-  stays = story.lines().filter(line => line.contains(" made "))
-  expect stays.map(line => line.trim().cut(' ').0) == ["You", "Otto", "Ines"]
+  story = story_under("a", lure_story(day, flights, day.chart.clouds[0]) else panic("it has one"))
+  expect story.mentions.map(mention => mention.pilot) == [:player, :otto, :ines]
+  expect story.mentions.all(mention => mention.text.contains(" made "))
 }
 
 type Purpose = fake | climb
@@ -140,9 +141,10 @@ test "a faker is said to have then meant it just where a real circle followed a 
     }
 
     sequel = if stays[at][began..].has(:climb) { ", then meant it" } else { "" }
-    lines = (story else panic("a fake has a story")).lines()
-    expect lines[1].starts_with("  Ines FAKED a climb{sequel}, and made {stays[at].size} circle")
-    expect lines.size == 3 and lines[2].starts_with("    Seconds to gain: ")
+    told = story_under(cloud.letter, story else panic("a fake has a story"))
+    [mention] = told.mentions else panic("only Ines was there")
+    expect mention.text.starts_with("Ines FAKED a climb{sequel}, and made {stays[at].size} circle")
+    expect mention.figures is some(figures) and figures.starts_with("Seconds to gain: ")
   }
 
   expect habits(flight).ends_with(" faked at {stays.count(stay => stay.has(:fake))}.")

@@ -2,7 +2,7 @@ import ./course
 import ./helpers { opposite_day }
 import ./hex
 import ./race { moved_to }
-import ./screens { marks_in, row_of, squeezed }
+import ./screens { marks_in, row_of, squeezed, stories_in, story_under }
 import ./tactics
 
 test "the rules publish the sink rates" {
@@ -625,10 +625,10 @@ fn believed_of(report: Str, letter: Str) -> Str {
   row_of(report.cut_text("BELIEF AND TRUTH").1 else panic("it's a debrief"), letter)[2]
 }
 
-// Gives these orders and then gives up. Returns the debrief's lines, with single spaces.
-fn debrief_after(day: Int, lines: [Str]) -> List<Text> {
+// Gives these orders and then gives up.
+fn debrief_after(day: Int, lines: [Str]) -> Text {
   var game = game_after(day, lines)
-  squeezed(game.reply("quit"))
+  game.reply("quit")
 }
 
 test "the circles of a player who gives up count as a stay that has ended" {
@@ -636,35 +636,28 @@ test "the circles of a player who gives up count as a stay that has ended" {
     ("circle 2", "a +3.8 1.0 x2 1.2 1.4 1.6 1.5"),
     ("circle 3", "a +3.8 1.0 x3 1.8 1.4 2.7 2.4"),
   )
-  expect debrief_after(3, ["go a", order]).first_where(line => line.starts_with("a +")) == row
+  expect squeezed(debrief_after(3, ["go a", order])).first_where(line => line.starts_with("a +"))
+    == row
 }
 
 test "giving up under a cloud without circling says nothing about its climb" {
-  expect debrief_after(3, ["go a"]).has("a +3.8 1.0 * 0.9 1.4 1.2 0.9")
+  expect squeezed(debrief_after(3, ["go a"])).has("a +3.8 1.0 * 0.9 1.4 1.2 0.9")
 }
 
 test "giving up after a single circle says nothing about the climb either" {
-  expect debrief_after(3, ["go a", "circle 1"]).has("a +3.8 1.0 x1 0.9 1.4 1.2 0.9")
-}
-
-// Returns the lines of one cloud's story in a debrief.
-fn story_under(letter: Str, debrief: [Text]) -> List<Text> {
-  heading = debrief.find_where(line => line.starts_with("Under {letter},")) else return []
-  rest = debrief[heading + 1..]
-  end = rest.find_where(line => line == "" or line.starts_with("Under ")) else panic("it ends")
-  copy rest[..end]
+  expect squeezed(debrief_after(3, ["go a", "circle 1"])).has("a +3.8 1.0 x1 0.9 1.4 1.2 0.9")
 }
 
 test "one circle fools nobody once the player has flown on" {
-  lines = debrief_after(23, ["go a", "circle 1", "course"])
-  expect story_under("a", lines) == ["You made 1 circle from 799 m."]
-  for debrief in [lines, debrief_after(23, ["go a", "course"])] {
-    expect debrief.any(line => line.starts_with("a ") and line.ends_with(" 0.4 0.6 *"))
+  report = debrief_after(23, ["go a", "circle 1", "course"])
+  expect story_under("a", report).lines() == ["You made 1 circle from 799 m."]
+  for debrief in [report, debrief_after(23, ["go a", "course"])] {
+    expect squeezed(debrief).any(line => line.starts_with("a ") and line.ends_with(" 0.4 0.6 *"))
   }
 }
 
 test "two circles still fool those behind" {
-  expect story_under("a", debrief_after(23, ["go a", "circle 2", "course"])) == [
+  expect story_under("a", debrief_after(23, ["go a", "circle 2", "course"])).lines() == [
     "You made 2 circles from 799 m.",
     "Bruno came after you, expecting 1.6.",
     "Otto came after you, expecting 1.2.",
@@ -677,20 +670,21 @@ test "the player is only credited with a lure if their circling raised the follo
     ("circle 2", "Ines", "2.5", "2.1"),
     ("circle 3", "you", "3.0", "2.5"),
   )
-  expect story_under("a", debrief_after(7, ["go a", "", "", order, "course"])).last_items(2) == [
+  story = story_under("a", debrief_after(7, ["go a", "", "", order, "course"]))
+  expect story.lines().last_items(2) == [
     "Bruno came after {leader}, expecting {brunos}.",
     "Otto came after {leader}, expecting {ottos}.",
   ]
 }
 
 test "the player's guess is what they expected, but the cockpit's estimate says whom they came after" {
-  lines = debrief_after(5, ["guess b 4.9", "go b", ""])
-  expect story_under("b", lines).last() == "You came after Ines, expecting 4.9."
+  story = story_under("b", debrief_after(5, ["guess b 4.9", "go b", ""]))
+  expect story.lines().last() == "You came after Ines, expecting 4.9."
 }
 
 test "each follower came after whoever raised their own hopes most, who is then said to have meant it" {
   story = story_under("e", debrief_after(5, ["go b", ""]))
-  expect story.map(line => line.cut_text(", and made ").0) == [
+  expect story.lines().map(line => copy line.cut_text(", and made ").0) == [
     "Ines meant it",
     "Vera came after Ines, expecting 1.7.",
     "Vera meant it",
@@ -701,54 +695,57 @@ test "each follower came after whoever raised their own hopes most, who is then 
 }
 
 test "a player who is seen to be down is still listed as having given up, with their own totals" {
-  expect debrief_after(3, ["go a", "circle 1"]).last() == "5 You gave up 75 km out 6 1 124 m 272 m"
+  expect squeezed(debrief_after(3, ["go a", "circle 1"])).last()
+    == "5 You gave up 75 km out 6 1 124 m 272 m"
 }
 
 test "nobody fakes for a player who gave up at the start, but earlier fakes stand" {
-  lines = debrief_after(1, [])
-  expect lines.any(line => line.starts_with("a -0.3 1.0 0.9 * 0.7 * "))
-  expect not lines.any(line => line.starts_with("Under a,"))
+  report = debrief_after(1, [])
+  expect squeezed(report).any(line => line.starts_with("a -0.3 1.0 0.9 * 0.7 * "))
+  expect not stories_in(report).any(story => story.letter == "a")
 
-  story = lines.find("Under b, where the climb was -0.8:") else panic("b has a story")
-  expect lines[story + 1].starts_with("Ines FAKED") and lines[story + 4].starts_with("Vera FAKED")
+  story = story_under("b", report)
+  expect story.climb == "-0.8"
+  expect story.lines()[0].starts_with("Ines FAKED") and story.lines()[3].starts_with("Vera FAKED")
 }
 
 test "a rival who comes back low into a strong thermal stops again, and gets home" {
-  lines = debrief_after(19_492, [])
+  lines = squeezed(debrief_after(19_492, []))
   expect lines.any(line => line.starts_with("p +3.3 - 2.0 x26 "))
   results = lines.last_items(5)[..4].map(row => row.words().list()[1..3].join(" "))
   expect results == ["Bruno 63:50", "Vera 69:32", "Otto 71:52", "Ines 88:38"]
 }
 
 test "a fake that turns into a real climb is told as both, and still counts as a fake" {
-  lines = debrief_after(8248, [])
-  story = story_under("o", lines)
+  report = debrief_after(8248, [])
+  story = story_under("o", report).lines()
   expect story[0] == "Bruno FAKED a climb, then meant it, and made 13 circles from 471 m."
   expect story[1].starts_with("Seconds to gain: faking 29, and then ")
   expect story.has("Vera FAKED a climb, and made 3 circles from 797 m.")
-  expect lines.any(line => line.starts_with("Bruno scouted ") and line.ends_with(" faked at 1."))
+  expect report.lines()
+    .any(line => line.starts_with("Bruno scouted ") and line.ends_with(" faked at 1."))
 }
 
 test "sinking air counts against what the air gave" {
-  expect debrief_after(5, [])
+  expect squeezed(debrief_after(5, []))
     .any(line => line.contains(" Ines 72:28 ") and line.ends_with(" 4,687 m 5,520 m"))
 }
 
 test "stories follow the common clock, and fakes show what was weighed" {
-  lines = debrief_after(5, ["go b", ""])
-  b = lines.find("Under b, where the climb was +0.6:") else panic("b has a story")
-  expect lines[b + 1..b + 7] == [
-    "Ines FAKED a climb, and made 3 circles from 799 m.",
-    "Seconds to gain: faking 67, and then scouting -54.",
-    "Vera came after Ines, expecting 2.0.",
-    "Vera FAKED a climb, and made 3 circles from 799 m.",
-    "Seconds to gain: faking 139, and then scouting -11.",
-    "You came after Ines, expecting 2.6.",
-  ]
+  report = debrief_after(5, ["go b", ""])
+  (b, h) = (story_under("b", report), story_under("h", report))
+  expect b.climb == "+0.6"
+    and b.lines()[..6] == [
+      "Ines FAKED a climb, and made 3 circles from 799 m.",
+      "Seconds to gain: faking 67, and then scouting -54.",
+      "Vera came after Ines, expecting 2.0.",
+      "Vera FAKED a climb, and made 3 circles from 799 m.",
+      "Seconds to gain: faking 139, and then scouting -11.",
+      "You came after Ines, expecting 2.6.",
+    ]
 
-  expect lines.has("Under h, where the climb was +0.3:")
-  expect story_under("h", lines).map(line => line.cut(' ').0)
-    == ["Ines", "Bruno", "Vera", "Vera", "Otto"]
+  expect h.climb == "+0.3" and h.mentions.all(mention => mention.figures is none)
+  expect h.mentions.map(mention => mention.pilot) == [:ines, :bruno, :vera, :vera, :otto]
 }
 
 test "circle 10 is over on reaching cloudbase" {

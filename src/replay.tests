@@ -9,8 +9,8 @@ import ./hex { Cell }
 import ./lookout { Lookout, sight_landed }
 import ./pilots { Pilot }
 import ./race { Race }
-import ./screens { below, marks_in }
-import ./sky { Cloud, Day }
+import ./screens { Story, below, marks_in, stories_in }
+import ./sky { Day }
 import ./tactics { Choice, Plan }
 import ./units
 import ./final_glide
@@ -347,36 +347,31 @@ test "the totals account for a pilot who met only sinking air, and ended below t
   expect below("RESULTS", debrief.report(race)).last() == "5 You landed 68 km out 12 0 -288 m 720 m"
 }
 
+fn Story.cell(self, race: Race) -> Cell {
+  clouds = race.secrets().day.chart.clouds
+  clouds.first_where(cloud => cloud.letter == @letter)?.cell else panic("it names a cloud")
+}
+
+// Returns each line of the debrief's stories that has this phrase, after its cloud's letter.
+fn lines_with(phrase: Str, race: Race) -> List<Text> {
+  stories = stories_in(debrief.report(race))
+  lines = stories.flat_map(story => story.lines().map(line => "{story.letter}: {line}"))
+  lines.filter(line => line.contains(phrase)).sorted()
+}
+
 test "whoever is said to have come after somebody expected what they really believed" (
   morning: Morning,
   whims: List<Whim>,
 ) {
   played = play(morning, whims, none)
   beliefs = beliefs_in(played)
-  clouds = played.race.secrets().day.chart.clouds
-  var cloud: Cell? = none
-  for line in below("TACTICS", debrief.report(played.race)) {
-    match line.words().list() {
-      ["Under", letter, ..] => cloud = clouds.first_where(each => "{each.letter}," == letter)?.cell
-      [name, "came", "after", _, "expecting", climb] => {
-        pilot = Pilot.all.first_where(pilot => pilot.title == name) else panic("it's a pilot")
-        believed = beliefs.get((pilot, cloud else panic("a story names its cloud")))
-        expect believed.map(rate => "{units.rate(rate)}.") == climb
-      }
-      else => {}
+  for story in stories_in(debrief.report(played.race)) {
+    for mention in story.mentions {
+      [_, "came", "after", _, "expecting", climb] = mention.text.words().list() else continue
+      believed = beliefs.get((mention.pilot, story.cell(played.race)))
+      expect believed.map(rate => "{units.rate(rate)}.") == climb
     }
   }
-}
-
-// Returns each line of the debrief's stories that has this phrase, after its cloud's letter.
-fn told(phrase: Str, race: Race) -> List<Text> {
-  var lines = List<Text>(), letter = ""
-  for line in below("TACTICS", debrief.report(race)) {
-    if line.strip_prefix("Under ") is some(rest) { letter = rest[..1] }
-    if line.contains(phrase) { lines.push("{letter}: {line}") }
-  }
-
-  lines.sorted()
 }
 
 test "those who came after somebody are just those who headed into a poor cloud on their word" (
@@ -405,7 +400,7 @@ fn expect_true_lures(played: Played) {
     }
   })
 
-  expect told(" came after ", played.race) == expected.sorted()
+  expect lines_with(" came after ", played.race) == expected.sorted()
 }
 
 test "a rival only follows, or weighs following, whoever raised their hopes most, and else scouts" (
@@ -475,11 +470,13 @@ fn expect_true_fakes(race: Race) {
     }
 
     visits = "scouted {scouted.with_noun("cloud")}, followed somebody to {followed}"
-    habits.push(": {pilot.title} {visits} and faked at {faked.size}.")
+    habits.push("{pilot.title} {visits} and faked at {faked.size}.")
   }
 
-  expect told(" FAKED ", race) == fakes.sorted()
-  expect told(" scouted ", race) == habits.sorted()
+  expect lines_with(" FAKED ", race) == fakes.sorted()
+  section = below("TACTICS", debrief.report(race))
+  expect section[..4].sorted() == habits.sorted()
+  expect not section[4..].any(line => line.contains(" scouted "))
 }
 
 test "a rival is said to have meant it just where somebody came after them, and they didn't fake" (
@@ -487,7 +484,7 @@ test "a rival is said to have meant it just where somebody came after them, and 
   whims: List<Whim>,
 ) {
   race = play(morning, whims, none).race
-  (lures, fakes) = (told(" came after ", race), told(" FAKED ", race))
+  (lures, fakes) = (lines_with(" came after ", race), lines_with(" FAKED ", race))
   var expected = List<Text>()
   for cloud in race.secrets().day.chart.clouds {
     for rival in pilots.rivals() {
@@ -500,33 +497,10 @@ test "a rival is said to have meant it just where somebody came after them, and 
     }
   }
 
-  honest = told(" meant it", race)
+  honest = lines_with(" meant it", race)
     .filter(line => not fakes.has(line))
     .map(line => copy line.cut_text(" meant it").0)
   expect honest == expected.sorted()
-}
-
-// One line of a cloud's story, with the indented line below it if there is one.
-data Mention { cloud: Cloud, pilot: Pilot, text: Text, below: Text? = none }
-
-fn mentions_in(race: Race) -> List<Mention> {
-  var mentions = List<Mention>()
-  clouds = race.secrets().day.chart.clouds
-  for story in debrief.report(race).split_text("\nUnder ").list()[1..] {
-    cloud = clouds.first_where(cloud => cloud.letter == story[..1]) else panic("it names a cloud")
-    for line in story.cut_text("\n\n").0.lines()[1..] {
-      if line.strip_prefix("    ") is some(figures) {
-        mentions[mentions.size - 1].below = figures
-        continue
-      }
-
-      pilot = Pilot.all.first_where(pilot => line.starts_with("  {pilot.title} "))
-        else panic("it's about a pilot")
-      mentions.push(Mention { cloud, pilot, text: line.trim() })
-    }
-  }
-
-  mentions
 }
 
 test "each story tells of pilots as they first reached the cloud, on the common clock" (
@@ -543,11 +517,11 @@ test "each story tells of pilots as they first reached the cloud, on the common 
   })
 
   // Ties go to the player and then by start order. Why a pilot came is told before what they did.
-  order = mentions_in(race).map(mention => {
-    second = arrivals.get((mention.pilot, mention.cloud.cell)) else panic("they were there")
+  order = stories_in(debrief.report(race)).flat_map(story => story.mentions.map(mention => {
+    second = arrivals.get((mention.pilot, story.cell(race))) else panic("they were there")
     tie = if mention.pilot is :player { -1 } else { starters_before(mention.pilot, race) }
-    (copy mention.cloud.letter, second, tie, mention.text.contains(" made "))
-  })
+    (copy story.letter, second, tie, mention.text.contains(" made "))
+  }))
 
   expect order.is_sorted()
 }
@@ -586,11 +560,12 @@ test "each fake shows what was weighed as it began, and each stay its circles an
 
   gliders = gliders_of(race)
   var shown = Map<(Pilot, Cell), Text>()
-  for mention in mentions_in(race) {
-    cell = mention.cloud.cell
-    expect (mention.below is not none) == mention.text.contains(" FAKED ")
-    if mention.below is some(figures) { shown[(mention.pilot, cell)] = figures }
-    if mention.text.cut_text(" made ").1 is some(stay) {
+  for story in stories_in(debrief.report(race)) {
+    cell = story.cell(race)
+    for mention in story.mentions {
+      expect (mention.figures is not none) == mention.text.contains(" FAKED ")
+      if mention.figures is some(figures) { shown[(mention.pilot, cell)] = figures }
+      stay = mention.text.cut_text(" made ").1 else continue
       circles = gliders[Int(mention.pilot)].log.filter(
         entry => entry.cell == cell and entry.move is :circle
       )
