@@ -1,9 +1,9 @@
 import ./course
 import ./helpers { opposite_day }
 import ./hex
+import ./player { CloudNumber, Typed, sensible_order }
 import ./race { moved_to }
 import ./screens { marks_in, row_of, squeezed, stories_in, story_under }
-import ./tactics
 
 test "the rules publish the sink rates" {
   var game = Game.new(1)
@@ -59,30 +59,6 @@ test "the player's own guess is the belief in the debrief, unless it comes too l
   expect game.reply("quit").contains("\na        +3.8   4.9 * ")
 }
 
-// The game has 26 clouds, and Letter picks among them.
-type Letter = Int where 0 <= it < 26
-
-type Typed =
-  | go(Letter, Speed)
-  | direct(Letter)
-  | course
-  | climb
-  | circle(u8)
-  | nothing
-  | other(Text)
-
-fn line_for(typed: Typed) -> Text {
-  match typed {
-    :go(letter, speed) => "go {Char(u8(97 + letter))} {speed.name}"
-    :direct(letter) => "direct {Char(u8(97 + letter))}"
-    :course => "course"
-    :climb => "climb"
-    :circle(count) => "circle {count}"
-    :nothing => ""
-    :other(text) => text
-  }
-}
-
 test "whatever is typed, the game asks for an order until it's over" (
   seed: Int,
   lines: List<Typed>,
@@ -90,7 +66,7 @@ test "whatever is typed, the game asks for an order until it's over" (
   var game = Game.new(seed)
   for typed in lines {
     if game.is_over { return }
-    reply = game.reply(line_for(typed))
+    reply = game.reply(typed.line())
     expect reply.contains("Your order?") == not game.is_over
   }
 }
@@ -114,7 +90,7 @@ test "in still air, the player gets home exactly when the screen says that it's 
   expect is_promised == (96_800 - 2000 * wasted_circles > 20 * speed.loss())
 }
 
-pub fn race_of(game: Game) -> Race { game.race }
+pub fn race_of(game: Game) -> read Race { game.race }
 
 fn game_after(day: Int, lines: [Str]) -> Game {
   var game = Game.new(day)
@@ -352,17 +328,6 @@ test "from on or off the course, home bears out the panel unless it meets other 
   }
 }
 
-// Returns the line that one of the computer pilots would type here.
-fn Game.sensible_line(self) -> Text {
-  view = @race.player_view()
-  decision = tactics.decide(view, :glide_on)
-  :glide(_, speed) = decision.move else return "circle 3"
-  cell = decision.plan.cloud() else return "home {speed.name}"
-  "go {view.chart.cloud_at(cell)?.letter else panic("a plan is for a cloud")} {speed.name}"
-}
-
-pub fn sensible_line_in(game: Game) -> Text { game.sensible_line() }
-
 fn Game.on(self, take day: Day) -> Game { Game { ..self, race: moved_to(@race, day) } }
 
 fn Game.rival_gliders(self) -> List<glider.Glider> {
@@ -386,7 +351,7 @@ test "no page, guess or refusal changes if all unfelt air is the opposite, and t
     twin = game.on(opposite_day(day, [game.race.player]))
     expect twin.opening() == game.opening()
     for line in lines { expect_same_unless_flown(game, twin, line) }
-    _ = game.reply(game.sensible_line())
+    _ = game.reply(sensible_order(game).line())
   }
 }
 
@@ -402,7 +367,7 @@ test "no news changes if the air that nobody has met is the opposite" (seed: Int
   day = copy game.race.secrets().day
   loop {
     before = copy game
-    line = game.sensible_line()
+    line = sensible_order(game).line()
     reply = game.reply(line)
     if game.is_over { return }
 
@@ -434,7 +399,7 @@ fn compare_with_higher_rivals(seed: Int) -> List<Text> {
   var game = Game.new(seed), compared = List<Text>()
   loop {
     before = copy game
-    line = game.sensible_line()
+    line = sensible_order(game).line()
     reply = game.reply(line)
     if game.is_over { return compared }
 
@@ -542,7 +507,7 @@ test "all through a game, the panel, the log and the list show the true heights 
     expect game.page(:look).contains(" | {(game.race.player.height / 100).with_commas()} m | ")
     expect_true_log(game)
     expect_true_climbs(game)
-    _ = game.reply(game.sensible_line())
+    _ = game.reply(sensible_order(game).line())
   }
 }
 
@@ -601,12 +566,12 @@ test "the debrief has what a rival expected of a cloud that they set out for and
 test "whichever cloud the player sets out for, the debrief has their last estimate of it" (
   seed: Int,
   first: FirstStart,
-  letter: Letter,
+  number: CloudNumber,
 ) {
   order = each("go", "direct")
   for km in first..course.length by 20 {
     var game = game_at(seed, km)
-    cloud = copy game.race.player_view().chart.clouds[letter]
+    cloud = copy game.race.player_view().chart.clouds[number]
     if game.race.player.felt.has(cloud.cell) { continue }
 
     var reply = game.reply("{order} {cloud.letter}")

@@ -2,12 +2,13 @@
 // flies everybody's logged moves again in order of time, and asks each pilot what they think.
 import ./belief { View }
 import ./debrief
-import ./game { Game, race_of, sensible_line_in }
-import ./glider { Entry, Glider, Move, Speed }
+import ./game { Game, race_of }
+import ./glider { Entry, Glider, Move }
 import ./helpers { Morning, Stage, marks_of, true_leader }
 import ./hex { Cell }
 import ./lookout { Lookout, sight_landed }
 import ./pilots { Pilot }
+import ./player { Climb, CloudNumber, Typed, sensible_order }
 import ./race { Race }
 import ./screens { Story, below, marks_in, stories_in }
 import ./sky { Day }
@@ -18,8 +19,6 @@ import ./final_glide
 // Before their move number `at`, the player guesses a cloud's climb or circles for show.
 data Whim { at: u8, act: Act }
 type Act = guess(cloud: CloudNumber, climb: Climb) | fake
-type CloudNumber = Int where 0 <= it < 26
-type Climb = Int where -100 <= it <= 500
 
 // `aims` has the cloud that the player was heading for on each move.
 data Played { race: Race, guesses: Map<Cell, Int>, aims: List<Cell?> }
@@ -55,50 +54,32 @@ fn play(morning: Morning, whims: [Whim], gives_up_at: u8?) -> Played {
   Played { race, guesses, aims }
 }
 
-type Typed =
-  | go(CloudNumber, Speed)
-  | direct(CloudNumber, Speed)
-  | empty_line
-  | course
-  | climb
-  | circle
-  | guess(CloudNumber, Climb)
+// The model can't tell where any text would lead, and a long stay would only end the flight.
+type KnownOrder = Typed where it is not :other(_) | :circle(_)
 
 // The player begins with this many sensible orders, so that the drawn ones are given on every leg.
 type LeadIn = Int where 0 <= it <= 50
 
-fn sensible_order(view: View) -> Typed {
-  decision = tactics.decide(view, :glide_on)
-  :glide(_, speed) = decision.move else return :circle
-  number =
-    view.chart.clouds.find_where(cloud => decision.plan.cloud() == cloud.cell) else return :course
-  :go(number, speed)
-}
-
 // The player types each order into a real game, and then quits. The aims come from what was typed.
-fn play_typed(morning: Morning, lead_in: LeadIn, orders: [Typed]) -> Played {
+fn play_typed(morning: Morning, lead_in: LeadIn, orders: [KnownOrder]) -> Played {
   var game = Game.new(morning.seed, morning.order(), marks_of(morning.finds))
   var guesses = Map<Cell, Int>()
   var aims = List<Cell?>()
   clouds = Day.new(morning.seed).chart.clouds
   for at in 0..lead_in + orders.size {
     if game.is_over { break }
-    before = race_of(game)
-    order = if at < lead_in { sensible_order(before.player_view()) } else { orders[at - lead_in] }
-    (line, aim): (Text, Cell?) = match order {
-      :go(n, speed) => ("go {clouds[n].letter} {speed.name}", clouds[n].cell)
-      :direct(n, speed) => ("direct {clouds[n].letter} {speed.name}", clouds[n].cell)
-      :empty_line => ("", aims.last() else none)
-      :course => ("course", none)
-      :climb => ("climb", none)
-      :circle => ("circle 3", none)
-      :guess(n, climb) => {
-        if not before.player.felt.has(clouds[n].cell) { guesses[clouds[n].cell] = climb }
-        ("guess {clouds[n].letter} {units.exact(climb)}", none)
-      }
+    order: Typed = if at < lead_in { sensible_order(game) } else { orders[at - lead_in] }
+    aim: Cell? = match order {
+      :go(n, _) | :direct(n, _) => clouds[n].cell
+      :empty_line => aims.last() else none
+      else => none
     }
 
-    _ = game.reply(line)
+    if order is :guess(n, climb) and not race_of(game).player.felt.has(clouds[n].cell) {
+      guesses[clouds[n].cell] = climb
+    }
+
+    _ = game.reply(order.line())
     aims.grow_to(race_of(game).player.log.size, aim)
   }
 
@@ -216,7 +197,7 @@ test "the debrief has what each pilot believed before finding out, and how far o
 test "whichever orders are typed, the debrief has the beliefs and lures of where they led" (
   morning: Morning,
   lead_in: LeadIn,
-  orders: List<Typed>,
+  orders: List<KnownOrder>,
 ) {
   played = play_typed(morning, lead_in, orders)
   expect_true_beliefs(played)
@@ -332,7 +313,7 @@ fn expect_true_totals(race: Race) {
 test "every pilot's totals count their moves and account for their height" (
   morning: Morning,
   lead_in: LeadIn,
-  orders: List<Typed>,
+  orders: List<KnownOrder>,
 ) {
   expect_true_totals(play_typed(morning, lead_in, orders).race)
 }
@@ -680,7 +661,7 @@ test "all through a game, marks counts the moves that have ended, and agrees wit
     expect_row_on_panel(shown[0], game.reply("look"))
 
     is_fake = fakes.any(fake => fake == turn)
-    _ = game.reply(if is_fake { "circle 2" } else { sensible_line_in(game) })
+    _ = game.reply(if is_fake { "circle 2" } else { sensible_order(game).line() })
     turn += 1
   }
 }

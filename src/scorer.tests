@@ -1,22 +1,24 @@
 // Checks whole contests against a plain scorer, who only reads each day's printed debrief.
 import ./contest { Contest }
-import ./game { Game, sensible_line_in }
+import ./game { Game }
 import ./helpers { Find, marks_of }
 import ./pilots { Pilot, StartOrder }
+import ./player { sensible_order }
 import ./screens { below }
 
 // The player gives `lead_in` sensible orders, then the drawn ones, and then quits.
-data Flying { lead_in: LeadIn, orders: List<Typed> }
+data Flying { lead_in: LeadIn, orders: List<StockOrder> }
 type LeadIn = Int where 0 <= it <= 80
 
-table Typed  | line: Str {
-  near_cloud | "go a"
-  far_cloud  | "direct w"
-  fake       | "circle 3"
-  empty_line | ""
-  faster     | "fast"
-  guess      | "guess d 4"
-  home       | "home"
+// These few orders give the scorer every kind of result.
+table StockOrder | line: Str {
+  near_cloud     | "go a"
+  far_cloud      | "direct w"
+  fake           | "circle 3"
+  empty_line     | ""
+  faster         | "fast"
+  guess          | "guess d 4"
+  home           | "home"
 }
 
 data Scorer {
@@ -140,7 +142,7 @@ fn expect_true_contest(first_day: Int, days: [Flying]) {
 
     while not game.is_over {
       line = if turn < flying.lead_in {
-        sensible_line_in(game)
+        sensible_order(game).line()
       } else {
         flying.orders.get(turn - flying.lead_in)?.line else "quit"
       }
