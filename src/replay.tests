@@ -12,7 +12,7 @@ import ./player { Climb, CloudNumber, Typed, sensible_order }
 import ./race { Race }
 import ./screens { Story, below, marks_in, stories_in }
 import ./sky { Day }
-import ./tactics { Choice, Plan }
+import ./tactics { Choice, Decision, Plan }
 import ./units
 import ./final_glide
 
@@ -118,16 +118,28 @@ fn timeline(race: Race) -> List<Event> {
   events.sorted_by(event => (event.second, event.what is :begins(_), event.what is :gives_up))
 }
 
-// Shows `observe` each moment at which a pilot looks around, with the stage as it is then.
-fn replay(race: Race, observe: fn(Stage, Event)) {
+// Shows `observe` each moment at which a pilot looks around, with what they know then. For a rival
+// it also has what they decide from that, given their earlier plans.
+fn replay(race: Race, observe: fn(View, Event, Decision?)) {
   var stage = Stage {
     day: race.secrets().day,
     gliders: Pilot.all.map(_ => Glider.new()),
     lookout: Lookout.new(race.player_view().lookout.carried),
   }
 
+  var plans = Pilot.all.map(_ => Plan.glide_on)
   for event in timeline(race) {
-    if event.what is :ends(move) { stage.fly(event.pilot, move) } else { observe(stage, event) }
+    if event.what is :ends(move) {
+      stage.fly(event.pilot, move)
+    } else if event.pilot is :player {
+      observe(stage.view(:player), event, none)
+    } else {
+      view = stage.view(event.pilot)
+      decision = tactics.decide(view, plans[Int(event.pilot)])
+      plans[Int(event.pilot)] = decision.plan
+      observe(view, event, decision)
+    }
+
     if event.what is :gives_up {
       stage.lookout.record(:player, sight_landed(stage.view(:player).glider))
     }
@@ -141,29 +153,21 @@ test "every rival's every move follows from their own glider and the moves that 
   whims: List<Whim>,
   gives_up_at: u8?,
 ) {
-  var plans = Pilot.all.map(_ => Plan.glide_on)
-  replay(play(morning, whims, gives_up_at).race, (stage, event) => {
-    if event.pilot is :player { return }
-    decision = tactics.decide(stage.view(event.pilot), plans[Int(event.pilot)])
-    plans[Int(event.pilot)] = decision.plan
-    expect event.what == :begins(decision.move)
+  replay(play(morning, whims, gives_up_at).race, (_, event, decided) => {
+    if decided is some(decision) { expect event.what == :begins(decision.move) }
   })
 }
 
-// Is like `replay`, but also gives the cloud that the pilot is heading for.
+// Is like `replay`, but gives the cloud that the pilot is heading for.
 fn replay_with_aims(played: Played, observe: fn(View, Event, Cell?)) {
-  var plans = Pilot.all.map(_ => Plan.glide_on)
-  replay(played.race, (stage, event) => {
-    view = stage.view(event.pilot)
-    if event.pilot is :player {
+  replay(played.race, (view, event, decided) => {
+    aim = match decided {
+      some(decision) => decision.plan.cloud()
       // A player who gives up was still heading where their last move was.
-      aim = played.aims.first_items(view.glider.log.size + 1).last() else none
-      observe(view, event, aim)
-    } else {
-      edit plan = plans[Int(event.pilot)]
-      plan = tactics.decide(view, plan).plan
-      observe(view, event, plan.cloud())
+      none => played.aims.first_items(view.glider.log.size + 1).last() else none
     }
+
+    observe(view, event, aim)
   })
 }
 
@@ -388,12 +392,8 @@ test "a rival only follows, or weighs following, whoever raised their hopes most
   morning: Morning,
   whims: List<Whim>,
 ) {
-  var plans = Pilot.all.map(_ => Plan.glide_on)
-  replay(play(morning, whims, none).race, (stage, event) => {
-    if event.pilot is :player { return }
-    view = stage.view(event.pilot)
-    decision = tactics.decide(view, plans[Int(event.pilot)])
-    plans[Int(event.pilot)] = decision.plan
+  replay(play(morning, whims, none).race, (view, _, decided) => {
+    decision = decided else return
     for plan in [decision.plan] + decision.weighed.map(choice => choice.plan) {
       if plan is :scout(cloud) { expect true_leader(view, cloud) is none }
       if plan is :follow(cloud, leader) { expect true_leader(view, cloud) == leader }
@@ -404,11 +404,8 @@ test "a rival only follows, or weighs following, whoever raised their hopes most
 // Returns the plan for each of a rival's moves.
 fn plans_in(race: Race) -> Map<Pilot, List<Plan>> {
   var plans = Map<Pilot, List<Plan>>()
-  replay(race, (stage, event) => {
-    if event.pilot is :player { return }
-    edit earlier = plans.get_or_insert(event.pilot, [])
-    plan = tactics.decide(stage.view(event.pilot), earlier.last() else :glide_on).plan
-    earlier.push(plan)
+  replay(race, (_, event, decided) => {
+    if decided is some(decision) { plans.get_or_insert(event.pilot, []).push(decision.plan) }
   })
 
   plans
@@ -491,9 +488,9 @@ test "each story tells of pilots as they first reached the cloud, on the common 
 ) {
   race = play(morning, whims, gives_up_at).race
   var arrivals = Map<(Pilot, Cell), Int>()
-  replay(race, (stage, event) => {
+  replay(race, (view, event, _) => {
     :begins(:glide(heading, speed)) = event.what else return
-    cell = stage.view(event.pilot).glider.cell.step(heading)
+    cell = view.glider.cell.step(heading)
     _ = arrivals.get_or_insert((event.pilot, cell), event.second + speed.seconds)
   })
 
@@ -528,13 +525,9 @@ test "each fake shows what was weighed as it began, and each stay its circles an
   gives_up_at: u8?,
 ) {
   race = play(morning, whims, gives_up_at).race
-  var plans = Pilot.all.map(_ => Plan.glide_on), expected = Map<(Pilot, Cell), Text>()
-  replay(race, (stage, event) => {
-    if event.pilot is :player { return }
-    view = stage.view(event.pilot)
-    decision = tactics.decide(view, plans[Int(event.pilot)])
-    plans[Int(event.pilot)] = decision.plan
-    if decision.plan is :fake {
+  var expected = Map<(Pilot, Cell), Text>()
+  replay(race, (view, event, decided) => {
+    if decided is some(decision) and decision.plan is :fake {
       _ = expected.get_or_insert((event.pilot, view.glider.cell), reckoning_of(decision.weighed))
     }
   })
