@@ -1,9 +1,18 @@
 import ./course
 import ./helpers { opposite_day }
 import ./hex
-import ./player { CloudNumber, Typed, sensible_order }
+import ./player {
+  CloudNumber, FirstStart, Typed, game_after, listing, race_at, see_through, sensible_order,
+}
 import ./race { moved_to }
 import ./screens { marks_in, row_of, squeezed, stories_in, story_under }
+
+// The tests in other files reach a Game's private parts through these.
+pub fn game_of(take race: Race, speed: Speed = :cruise) -> Game { Game { race, speed } }
+pub fn race_of(game: Game) -> read Race { game.race }
+pub fn speed_of(game: Game) -> Speed { game.speed }
+pub fn page_of(game: Game, page: Page) -> Text { game.page(page) }
+pub fn is_interrupted(game: Game) -> Bool { game.interrupted is not none }
 
 test "the rules publish the sink rates" {
   var game = Game.new(1)
@@ -90,178 +99,6 @@ test "in still air, the player gets home exactly when the screen says that it's 
   expect is_promised == (96_800 - 2000 * wasted_circles > 20 * speed.loss())
 }
 
-pub fn race_of(game: Game) -> read Race { game.race }
-
-fn game_after(day: Int, lines: [Str]) -> Game {
-  var game = Game.new(day)
-  for line in lines { _ = game.reply(line) }
-  game
-}
-
-// Gives an order, carries it on to its end, and returns the last reply.
-fn Game.see_through(edit self, line: Str) -> Text {
-  var reply = @reply(line)
-  while @interrupted is not none { reply = @reply("") }
-  reply
-}
-
-// At 31:30 the player is 3 km short of the Abbey, and p is between the Abbey and the Lake.
-fn before_the_abbey() -> Game { game_after(52, ["go e", "climb", "go k", "climb"]) }
-
-test "go rounds the turnpoint that was listed, and not the next one too" {
-  var game = before_the_abbey()
-  expect game.reply("look").contains("\np via 2  14      +2    626 m   1.0?")
-  expect game.reply("go p").lines()[..3] == [
-    "* Sinking air cost you an extra 180 m.",
-    "== 38:30 | 476 m | cruise | 3 km to the Lake, 37 km to home",
-    "Under p: circling gives +4.0 m/s.",
-  ]
-}
-
-test "go flies the listed way at another speed too" {
-  var game = before_the_abbey()
-  reply = game.see_through("go p fast")
-  expect reply.contains("== 37:06 |")
-  expect reply.contains("| fast | 3 km to the Lake, 37 km to home\nUnder p:")
-}
-
-test "an interrupted go carries on along the listed way, and so stays out of a field" {
-  var game = game_after(100, ["go e", "", "climb", "go j", "", "climb"])
-  listed = game.reply("look")
-  expect listed.starts_with("== 25:50 |") and listed.contains("\nr via 2  18 ")
-  interruption = game.reply("go r")
-  expect interruption.contains("== 28:20 |") and interruption.contains("\nUnder l:")
-  expect interruption.ends_with("(an empty line carries on to r)")
-  expect game.see_through("")
-    .contains("== 34:50 | 226 m | cruise | 5 km to the Lake, 39 km to home\nUnder r:")
-}
-
-test "go leaves the next turnpoint unrounded, even for a cloud that's just beyond it" {
-  var game = game_after(59, ["go f", "climb", "go k", "climb"])
-  listed = game.reply("look")
-  expect listed.starts_with("== 28:20 |") and listed.contains("\nq via 2  16 ")
-  reply = game.see_through("go q")
-  expect reply.contains("== 36:20 |")
-  expect reply.contains(" km to the Lake, ") and reply.contains("\nUnder q:")
-}
-
-test "go flies what the list shows now, once a turnpoint has changed it" {
-  var game = before_the_abbey()
-  listed = game.reply("course")
-  expect listed.contains("* You round the Abbey.\n== 33:00 |") and listed.contains("\np via 3  15 ")
-  expect game.reply("go p").contains("== 40:30 | 308 m | cruise | 32 km to home\nUnder p:")
-}
-
-test "direct ignores the turnpoint that's listed" {
-  var game = before_the_abbey()
-  expect game.reply("direct p")
-    .contains("== 37:30 | 741 m | cruise | 11 km to the Abbey, 57 km to home\nUnder p:")
-}
-
-// The player chose r via the Abbey, 15 km away, and is interrupted after 9 km with it rounded.
-fn past_the_abbey() -> Game { game_after(96, ["go e", "climb", "go l", "climb", "go r"]) }
-
-test "the prompt says that it carries on straight, once the list shows a later turnpoint" {
-  var game = past_the_abbey()
-  expect game.reply("look").contains("\nr via 3  11 ")
-  expect game.reply(each(Aside.all).line).ends_with("(an empty line carries on straight to r)")
-
-  flown = game.race.player.log.size
-  expect game.see_through("").contains("4 km to the Lake, 38 km to home\nUnder r:")
-  expect game.race.player.log.size == flown + 6
-}
-
-test "typing go again is a new order, by the way that's listed then" {
-  var game = past_the_abbey()
-  flown = game.race.player.log.size
-  expect game.see_through("go r").contains("\nUnder r:")
-  expect game.race.player.log.size == flown + 11 and game.race.player.leg == :finish
-}
-
-test "the prompt for direct is the same whatever the list shows" {
-  var game = game_after(100, ["go e", "", "climb", "go j", "", "climb"])
-  reply = game.reply("direct r")
-  expect reply.contains("\nr via 2 ") and reply.ends_with("(an empty line carries on to r)")
-}
-
-// Returns a game on a real day, with the player `km` along the course and still at launch height.
-fn game_at(seed: Int, km: Int) -> Game {
-  var day = Day.new(seed)
-  for cell in course.line()[1..km + 1] { day.sky.thermals[cell] = 400 }
-  var race = Race.new(day)
-  for _ in 0..km { race.fly(race.player.toward(race.player.leg.end, :slow)) }
-  Game { race }
-}
-
-// A cloud's row in the list, as the player reads it. `arrive` is none if it's "too far".
-data Row { via: Int?, km: Int, arrive: Int? }
-
-fn Game.row(self, letter: Str) -> Row {
-  page = @page(:clouds).replace(",", "")
-  words = row_of(page, letter)
-  (via, at) = if words[1] == "via" { (words[2].to_int(), 3) } else { (none, 1) }
-  Row {
-    via,
-    km: words[at].to_int() else panic("it has a distance"),
-    arrive: words[at + 2].to_int(),
-  }
-}
-
-// What a player may type during an interruption, without giving up the order.
-table Aside | line: Str {
-  panel     | "look"
-  list      | "clouds"
-  marks     | "marks"
-  guess     | "guess z 2"
-  mistyped  | "go a warp"
-  refused   | "climb 1"
-  slower    | "slow"
-  faster    | "fast"
-}
-
-// Types `go`, carries it on to its end, and compares the glide with the row that was listed.
-fn expect_listed_glide(take game: Game, cloud: sky.Cloud, asides: [Aside]) {
-  row = game.row(cloud.letter)
-  start = copy game.race.player
-  listed_speed = game.speed
-  _ = game.reply("go {cloud.letter}")
-  for aside in asides {
-    if game.interrupted is none { break }
-    is_via_later_turn = game.row(cloud.letter).via is some(now) and now > (row.via else 0)
-    doing = if is_via_later_turn { "straight to" } else { "to" }
-    expect game.reply(aside.line).ends_with("carries on {doing} {cloud.letter})")
-    _ = game.reply("")
-  }
-
-  if game.interrupted is not none { _ = game.see_through("") }
-  own = game.race.player
-  moves = own.log[start.log.size..]
-  expect moves.size <= row.km
-  if own.status is not :flying { return }
-
-  expect own.cell == cloud.cell and moves.size == row.km
-  if row.via is some(turnpoint) { expect Int(own.leg) >= turnpoint }
-  if moves.all(entry => entry.move is :glide(_, speed) and speed == listed_speed) {
-    in_still_air = own.height - moves.sum(entry => entry.air * entry.move.seconds())
-    expect row.arrive == if in_still_air > 0 { in_still_air / 100 } else { none }
-  }
-}
-
-// Each run starts from every tenth kilometre, so that even a few runs come near each turnpoint.
-type FirstStart = Int where 0 <= it < 10
-
-test "from anywhere, go flies the listed kilometres, and only the air changes the listed height" (
-  seed: Int,
-  first: FirstStart,
-  speed: Speed,
-  asides: List<Aside>,
-) {
-  for km in first..course.length by 10 {
-    game = Game { ..game_at(seed, km), speed }
-    for cloud in game.race.player_view().chart.clouds { expect_listed_glide(game, cloud, asides) }
-  }
-}
-
 // Returns the spare metres that the panel reports for a final glide, or none if it's short.
 fn Game.reported_spare(self, speed: Speed) -> Int? {
   (_, rest) = @page(:look).cut_text("{speed.name} reachable (+")
@@ -287,7 +124,7 @@ test "home rounds the Lake on a final glide, and gets there exactly when the scr
     expect game.reply("home slow").lines()[0].ends_with(", at {spare} m.")
     expect game.race.player.status == :finished
   } else {
-    expect game.see_through("home slow").starts_with("You land in a field")
+    expect see_through(edit game, "home slow").starts_with("You land in a field")
   }
 }
 
@@ -298,7 +135,7 @@ fn expect_reported_glide(take game: Game, speed: Speed, is_named: Bool) {
   if not is_named { _ = game.reply(speed.name) }
   _ = game.reply(if is_named { "home {speed.name}" } else { "home" })
   was_interrupted = not game.is_over
-  if was_interrupted { _ = game.see_through("") }
+  if was_interrupted { _ = see_through(edit game, "") }
 
   own = game.race.player
   moves = own.log[start.log.size..]
@@ -321,7 +158,7 @@ test "from on or off the course, home bears out the panel unless it meets other 
   is_named: Bool,
 ) {
   for km in [40, 43, 44, 45, 46, 52, 60, 70] {
-    var game = game_at(seed, km)
+    var game = game_of(race_at(seed, km))
     for _ in 0..circles { game.race.fly(:circle) }
     for _ in 0..aside { game.race.fly(:glide(heading, :slow)) }
     for speed in Speed.all { expect_reported_glide(game, speed, is_named) }
@@ -445,7 +282,7 @@ test "on giving up, the debrief has the estimates that the panel last showed for
 
 test "news of the final glide names the speed that's flown, and agrees with the panel" {
   (speed, to_go) = each((Speed.slow, 36), (Speed.cruise, 27), (Speed.fast, 19))
-  var game = Game { ..game_at(1, 80 - to_go), speed }
+  var game = game_of(race_at(1, 80 - to_go), speed)
   expect game.reported_spare(speed) is none
   expect game.reply("climb").starts_with("* Home is now reachable at {speed.name}, in still air.\n")
   expect game.reported_spare(speed) is not none
@@ -537,10 +374,10 @@ test "a rival who marks a cloud and leaves within one kilometre isn't said to be
 
 test "the player hears that a rival has turned their cloud down, however far off it is" {
   var game = game_after(12, ["go a", "climb", "circle 12"])
-  expect game.row("k").km == 31 and not row_of(game.page(:clouds), "k").has("Ines")
+  expect listing(game, "k").km == 31 and not row_of(game.page(:clouds), "k").has("Ines")
   reply = game.reply("go k slow")
   expect game.page(:clouds).contains("Ines flew on")
-  expect reply.contains("* Ines flies on past k without circling.\n") and game.row("k").km > 18
+  expect reply.contains("* Ines flies on past k without circling.\n") and listing(game, "k").km > 18
 }
 
 test "the debrief has what the player expected of a far cloud that they set out for" {
@@ -570,7 +407,7 @@ test "whichever cloud the player sets out for, the debrief has their last estima
 ) {
   order = each("go", "direct")
   for km in first..course.length by 20 {
-    var game = game_at(seed, km)
+    var game = game_of(race_at(seed, km))
     cloud = copy game.race.player_view().chart.clouds[number]
     if game.race.player.felt.has(cloud.cell) { continue }
 
@@ -794,7 +631,7 @@ test "marks doesn't give away that a cloud is poor until the player has felt it"
     == marks_all("0/0")
       + ["Marks found under b are left out, since you haven't felt the climb there."]
 
-  _ = game.see_through("go b")
+  _ = see_through(edit game, "go b")
   expect marks_in(game.reply("marks"))[..3]
     == ["- 0/1 0/1 0/0 0/0", "0/0 - 0/1 0/0 0/0", "0/0 0/1 - 0/0 0/0"]
 }

@@ -1,6 +1,10 @@
 // A player for tests, who types orders into a real game.
-import ./game { Game, race_of }
+import ./course
+import ./game { Game, is_interrupted, page_of, race_of }
 import ./glider { Speed }
+import ./race { Race }
+import ./screens { row_of }
+import ./sky { Day }
 import ./tactics
 import ./units
 
@@ -49,4 +53,44 @@ pub fn sensible_order(game: Game) -> Typed {
   cell = decision.plan.cloud() else return :home(speed)
   number = view.chart.clouds.find_where(cloud => cloud.cell == cell) else panic("it's a cloud")
   :go(number, speed)
+}
+
+pub fn game_after(day: Int, lines: [Str]) -> Game {
+  var game = Game.new(day)
+  for line in lines { _ = game.reply(line) }
+  game
+}
+
+// Gives an order, carries it on to its end, and returns the last reply.
+pub fn see_through(edit game: Game, line: Str) -> Text {
+  var reply = game.reply(line)
+  while is_interrupted(game) { reply = game.reply("") }
+  reply
+}
+
+// Returns a race on a real day, with the player `km` along the course and still at launch height.
+pub fn race_at(seed: Int, km: Int) -> Race {
+  var day = Day.new(seed)
+  for cell in course.line()[1..km + 1] { day.sky.thermals[cell] = 400 }
+  var race = Race.new(day)
+  for _ in 0..km { race.fly(race.player.toward(race.player.leg.end, :slow)) }
+  race
+}
+
+// A test that starts here and then from every tenth kilometre comes near each turnpoint, even in a
+// few runs.
+pub type FirstStart = Int where 0 <= it < 10
+
+// A cloud's row in the list, as the player reads it. `arrive` is none if it's "too far".
+pub data Listing { via: Int?, km: Int, arrive: Int? }
+
+pub fn listing(game: Game, letter: Str) -> Listing {
+  page = page_of(game, :clouds).replace(",", "")
+  words = row_of(page, letter)
+  (via, at) = if words[1] == "via" { (words[2].to_int(), 3) } else { (none, 1) }
+  Listing {
+    via,
+    km: words[at].to_int() else panic("it has a distance"),
+    arrive: words[at + 2].to_int(),
+  }
 }
