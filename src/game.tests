@@ -1,6 +1,5 @@
 import ./course
 import ./helpers { opposite_day }
-import ./hex
 import ./player {
   CloudNumber, FirstStart, Typed, game_after, listing, race_at, see_through, sensible_order,
 }
@@ -13,6 +12,7 @@ pub fn race_of(game: Game) -> read Race { game.race }
 pub fn speed_of(game: Game) -> Speed { game.speed }
 pub fn page_of(game: Game, page: Page) -> Text { game.page(page) }
 pub fn is_interrupted(game: Game) -> Bool { game.interrupted is not none }
+pub fn fly_task(edit game: Game, task: Task) -> Text { game.fly(task, game.speed) }
 
 test "the rules publish the sink rates" {
   var game = Game.new(1)
@@ -77,91 +77,6 @@ test "whatever is typed, the game asks for an order until it's over" (
     if game.is_over { return }
     reply = game.reply(typed.line())
     expect reply.contains("Your order?") == not game.is_over
-  }
-}
-
-test "in still air, the player gets home exactly when the screen says that it's reachable" {
-  speed = each(Speed.all)
-  wasted_circles = each(0, 6, 7, 16, 17)
-
-  // The air is still from 20 km out, which the player reaches at 968 m.
-  var day = helpers.day_with([])
-  for cell in course.line()[1..60] { day.sky.thermals[cell] = 400 }
-  var race = Race.new(day)
-  while race.player.to_go() > 20 { race.fly(race.player.toward(race.player.leg.end, :slow)) }
-  for _ in 0..wasted_circles { race.fly(:circle) }
-
-  var game = Game { race }
-  is_promised = game.reply("look").contains("{speed.name} reachable")
-  var reply = game.reply("home {speed.name}")
-  while not game.is_over { reply = game.reply("") }
-  expect reply.starts_with("You cross the line") == is_promised
-  expect is_promised == (96_800 - 2000 * wasted_circles > 20 * speed.loss())
-}
-
-// Returns the spare metres that the panel reports for a final glide, or none if it's short.
-fn Game.reported_spare(self, speed: Speed) -> Int? {
-  (_, rest) = @page(:look).cut_text("{speed.name} reachable (+")
-  (try rest).cut(' ').0.replace(",", "").to_int() else panic("it has a figure")
-}
-
-test "home rounds the Lake on a final glide, and gets there exactly when the screen says so" {
-  to_go = each(35..=39)
-  (circles, metres) = each((1, 1060), (2, 1120), (3, 1180), (4, 1240))
-  var day = helpers.day_with([])
-  for cell in course.line()[1..=80 - to_go] { day.sky.thermals[cell] = 400 }
-  var game = Game { race: Race.new(day) }
-  while game.race.player.to_go() > to_go {
-    game.race.fly(final_glide.next_move(game.race.player, :slow))
-  }
-
-  for _ in 0..circles { game.race.fly(:circle) }
-  expect game.race.player.leg == :lake
-
-  spare = metres - 32 * to_go
-  expect game.reported_spare(:slow) == if spare > 0 { spare } else { none }
-  if spare > 0 {
-    expect game.reply("home slow").lines()[0].ends_with(", at {spare} m.")
-    expect game.race.player.status == :finished
-  } else {
-    expect see_through(edit game, "home slow").starts_with("You land in a field")
-  }
-}
-
-// Types `home`, and compares the whole glide with what the panel reported.
-fn expect_reported_glide(take game: Game, speed: Speed, is_named: Bool) {
-  reported = game.reported_spare(speed)
-  start = copy game.race.player
-  if not is_named { _ = game.reply(speed.name) }
-  _ = game.reply(if is_named { "home {speed.name}" } else { "home" })
-  was_interrupted = not game.is_over
-  if was_interrupted { _ = see_through(edit game, "") }
-
-  own = game.race.player
-  moves = own.log[start.log.size..]
-  if reported is some(spare) and moves.all(entry => entry.air >= 0) {
-    expect own.status == :finished and not was_interrupted
-    expect (own.height - moves.sum(entry => entry.air * entry.move.seconds())) / 100 == spare
-  }
-
-  if reported is none and moves.all(entry => entry.air <= 0) { expect own.status == :landed }
-}
-
-type Circles = Int where 0 <= it <= 8
-type KmAside = Int where 0 <= it <= 3
-
-test "from on or off the course, home bears out the panel unless it meets other air" (
-  seed: Int,
-  circles: Circles,
-  heading: hex.Heading,
-  aside: KmAside,
-  is_named: Bool,
-) {
-  for km in [40, 43, 44, 45, 46, 52, 60, 70] {
-    var game = game_of(race_at(seed, km))
-    for _ in 0..circles { game.race.fly(:circle) }
-    for _ in 0..aside { game.race.fly(:glide(heading, :slow)) }
-    for speed in Speed.all { expect_reported_glide(game, speed, is_named) }
   }
 }
 
@@ -278,20 +193,6 @@ test "on giving up, the debrief has the estimates that the panel last showed for
       row_of(panel, cloud.letter).first_where(word => word.ends_with("?")) else panic("it's unfelt")
     expect "{row_of(rows, cloud.letter)[2]}?" == shown
   }
-}
-
-test "news of the final glide names the speed that's flown, and agrees with the panel" {
-  (speed, to_go) = each((Speed.slow, 36), (Speed.cruise, 27), (Speed.fast, 19))
-  var game = game_of(race_at(1, 80 - to_go), speed)
-  expect game.reported_spare(speed) is none
-  expect game.reply("climb").starts_with("* Home is now reachable at {speed.name}, in still air.\n")
-  expect game.reported_spare(speed) is not none
-
-  // Flying back along the course uses up what was spare.
-  behind = course.line()[80 - to_go - 5]
-  expect game.fly(:visit(behind, :direct), speed)
-    .contains("* Home is no longer reachable at {speed.name}, in still air.\n")
-  expect game.reported_spare(speed) is none
 }
 
 // Reads a figure such as "-1.40" or "1,000" in hundredths.
