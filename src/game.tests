@@ -1,13 +1,12 @@
 import ./course
-import ./helpers { opposite_day }
 import ./player {
   CloudNumber, FirstStart, Typed, game_after, listing, race_at, see_through, sensible_order,
 }
-import ./race { moved_to }
 import ./screens { marks_in, row_of, squeezed, stories_in, story_under }
 
 // The tests in other files reach a Game's private parts through these.
 pub fn game_of(take race: Race, speed: Speed = :cruise) -> Game { Game { race, speed } }
+pub fn with_race(game: Game, take race: Race) -> Game { Game { ..game, race } }
 pub fn race_of(game: Game) -> read Race { game.race }
 pub fn speed_of(game: Game) -> Speed { game.speed }
 pub fn page_of(game: Game, page: Page) -> Text { game.page(page) }
@@ -77,107 +76,6 @@ test "whatever is typed, the game asks for an order until it's over" (
     if game.is_over { return }
     reply = game.reply(typed.line())
     expect reply.contains("Your order?") == not game.is_over
-  }
-}
-
-fn Game.on(self, take day: Day) -> Game { Game { ..self, race: moved_to(@race, day) } }
-
-fn Game.rival_gliders(self) -> List<glider.Glider> {
-  @race.secrets().rivals.map(rival => copy rival.glider)
-}
-
-fn Game.rival_moves(self) -> List<(List<glider.Move>, glider.Status)> {
-  @rival_gliders().map(flown => (flown.log.map(entry => entry.move), flown.status))
-}
-
-test "no page, guess or refusal changes if all unfelt air is the opposite, and the rivals' heights with it" (
-  seed: Int,
-) {
-  var game = Game.new(seed)
-  day = copy game.race.secrets().day
-  lines = Page.all.map(page => copy page.name)
-    + ["fast", "climb", "climb 1", ""]
-    + day.chart.clouds.map(cloud => "guess {cloud.letter} 2")
-
-  while not game.is_over {
-    twin = game.on(opposite_day(day, [game.race.player]))
-    expect twin.opening() == game.opening()
-    for line in lines { expect_same_unless_flown(game, twin, line) }
-    _ = game.reply(sensible_order(game).line())
-  }
-}
-
-fn expect_same_unless_flown(take game: Game, take twin: Game, line: Str) {
-  clock = game.race.player.clock
-  (reply, twins_reply) = (game.reply(line), twin.reply(line))
-  expect (game.race.player.clock == clock) == (twin.race.player.clock == clock)
-  if game.race.player.clock == clock { expect reply == twins_reply }
-}
-
-test "no news changes if the air that nobody has met is the opposite" (seed: Int) {
-  var game = Game.new(seed)
-  day = copy game.race.secrets().day
-  loop {
-    before = copy game
-    line = sensible_order(game).line()
-    reply = game.reply(line)
-    if game.is_over { return }
-
-    var twin = before.on(opposite_day(day, [game.race.player] + game.rival_gliders()))
-    expect twin.reply(line) == reply
-  }
-}
-
-// Returns the day on which the rivals had far better air before this order than they really did.
-// Where the player has been, and where the rivals are during the order, it's as it was.
-fn kinder_day(before: Game, after: Game) -> Day {
-  var day = copy before.race.secrets().day
-  var kept = Set.of(after.race.player.log.map(entry => entry.cell))
-  earlier = before.rival_gliders()
-  for seat, flown in after.rival_gliders() {
-    kept.extend(flown.log[max(earlier[seat].log.size - 1, 0)..].map(entry => entry.cell))
-  }
-
-  day.sky.sinks.retain(cell => kept.has(cell))
-  for cell in day.sky.thermals.keys() {
-    if not kept.has(cell) { day.sky.thermals[cell] = 600 }
-  }
-
-  day
-}
-
-// Plays a whole game, and returns the replies that could be compared with higher rivals.
-fn compare_with_higher_rivals(seed: Int) -> List<Text> {
-  var game = Game.new(seed), compared = List<Text>()
-  loop {
-    before = copy game
-    line = sensible_order(game).line()
-    reply = game.reply(line)
-    if game.is_over { return compared }
-
-    var twin = before.on(kinder_day(before, game))
-    twins_reply = twin.reply(line)
-
-    // A higher rival may choose another move or stay out of a field, and that's there for all to
-    // see.
-    if twin.rival_moves() != game.rival_moves() { continue }
-    expect twins_reply == reply
-    heights = game.rival_gliders().map(flown => flown.height)
-    if twin.rival_gliders().map(flown => flown.height) != heights { compared.push(reply) }
-  }
-}
-
-test "no news changes with the rivals' heights or what they've felt, while they fly the same" (
-  seed: Int,
-) {
-  _ = compare_with_higher_rivals(seed)
-}
-
-test "the games with higher rivals compare every kind of news about them" {
-  var replies = List<Text>()
-  for seed in 0..12 { replies.append(compare_with_higher_rivals(seed)) }
-  for news in [" is circling under ", " flies on past ", " after only "] {
-    expect replies.any(reply => reply.contains(news))
   }
 }
 
