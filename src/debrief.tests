@@ -1,5 +1,6 @@
 import ./helpers { day_with, spot }
-import ./screens { story_under }
+import ./player { debrief_after }
+import ./screens { squeezed, story_under }
 
 // The player glides to a dead cloud that the leaders didn't try, and circles there for show.
 fn lure_race(circles: Int) -> Race {
@@ -46,6 +47,11 @@ test "equal results share a place, and the height is accounted for" {
     "1  Otto   landed 37 km out   48        8     833 m    1,836 m",
     "5  You    gave up 71 km out  11        5      52 m      760 m",
   ]
+}
+
+test "sinking air counts against what the air gave" {
+  expect squeezed(debrief_after(5, []))
+    .any(line => line.contains(" Ines 72:28 ") and line.ends_with(" 4,687 m 5,520 m"))
 }
 
 test "on any day, the debrief has every cloud's true climb, and the quickest finisher wins" (

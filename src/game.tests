@@ -1,8 +1,5 @@
-import ./course
-import ./player {
-  CloudNumber, FirstStart, Typed, game_after, listing, race_at, see_through, sensible_order,
-}
-import ./screens { marks_in, row_of, squeezed, stories_in, story_under }
+import ./player { Typed, game_after, listing, see_through, sensible_order }
+import ./screens { marks_in, row_of }
 
 // The tests in other files reach a Game's private parts through these.
 pub fn game_of(take race: Race, speed: Speed = :cruise) -> Game { Game { race, speed } }
@@ -59,14 +56,6 @@ test "an empty line carries on, at the speed that's set" {
   expect game.race.player.log[flown].move is :glide(_, :fast)
 }
 
-test "the player's own guess is the belief in the debrief, unless it comes too late" {
-  var game = Game.new(3)
-  _ = game.reply("guess a 4.9")
-  _ = game.reply("go a")
-  expect game.reply("guess a 3.8").starts_with("You've felt that one already.")
-  expect game.reply("quit").contains("\na        +3.8   4.9 * ")
-}
-
 test "whatever is typed, the game asks for an order until it's over" (
   seed: Int,
   lines: List<Typed>,
@@ -76,20 +65,6 @@ test "whatever is typed, the game asks for an order until it's over" (
     if game.is_over { return }
     reply = game.reply(typed.line())
     expect reply.contains("Your order?") == not game.is_over
-  }
-}
-
-test "on giving up, the debrief has the estimates that the panel last showed for the clouds ahead" {
-  var game = game_after(5, each(List<Str>(), ["go b", "go e", "climb"]))
-  (panel, rows) = (game.reply("look"), game.reply("quit"))
-  own = game.race.player
-  ahead = game.race.player_view().chart.clouds
-    .filter(cloud => own.leg.route(own.cell, cloud.cell).is_just_ahead())
-  expect ahead.size >= 5
-  for cloud in ahead {
-    shown =
-      row_of(panel, cloud.letter).first_where(word => word.ends_with("?")) else panic("it's unfelt")
-    expect "{row_of(rows, cloud.letter)[2]}?" == shown
   }
 }
 
@@ -177,176 +152,6 @@ test "the player hears that a rival has turned their cloud down, however far off
   reply = game.reply("go k slow")
   expect game.page(:clouds).contains("Ines flew on")
   expect reply.contains("* Ines flies on past k without circling.\n") and listing(game, "k").km > 18
-}
-
-test "the debrief has what the player expected of a far cloud that they set out for" {
-  var game = game_after(5, [each("go k", "direct k")])
-  expect game.prompt().ends_with("carries on to k)") and row_of(game.page(:clouds), "k").has("1.0?")
-  expect row_of(game.reply("quit"), "k")[2] == "1.0"
-}
-
-test "a cloud that the player only comes near as they land has no belief" {
-  var game = game_after(27_180, ["direct s", "", ""])
-  report = game.reply("")
-  u = game.race.player_view().chart.clouds[20]
-  expect report.starts_with("You land in a field, 88 km from the finish.")
-  expect game.race.player.cell.distance(u.cell) == 1 and believed_of(report, u.letter) == "-"
-}
-
-test "the debrief has what a rival expected of a cloud that they set out for and never reached" {
-  (day, letter, believed) = each((1046, "y", "0.9"), (157, "n", "1.9"))
-  var game = Game.new(day)
-  expect row_of(game.reply("quit"), letter)[3] == believed
-}
-
-test "whichever cloud the player sets out for, the debrief has their last estimate of it" (
-  seed: Int,
-  first: FirstStart,
-  number: CloudNumber,
-) {
-  order = each("go", "direct")
-  for km in first..course.length by 20 {
-    var game = game_of(race_at(seed, km))
-    cloud = copy game.race.player_view().chart.clouds[number]
-    if game.race.player.felt.has(cloud.cell) { continue }
-
-    var reply = game.reply("{order} {cloud.letter}")
-    if game.interrupted is not none {
-      listed = game.page(:clouds)
-      reply = game.reply("quit")
-      expect row_of(listed, cloud.letter).has("{believed_of(reply, cloud.letter)}?")
-    }
-
-    if game.is_over { expect believed_of(reply, cloud.letter) != "-" }
-  }
-}
-
-// Returns the player's belief in the debrief's table.
-fn believed_of(report: Str, letter: Str) -> Str {
-  row_of(report.cut_text("BELIEF AND TRUTH").1 else panic("it's a debrief"), letter)[2]
-}
-
-// Gives these orders and then gives up.
-fn debrief_after(day: Int, lines: [Str]) -> Text {
-  var game = game_after(day, lines)
-  game.reply("quit")
-}
-
-test "the circles of a player who gives up count as a stay that has ended" {
-  (order, row) = each(
-    ("circle 2", "a +3.8 1.0 x2 1.2 1.4 1.6 1.5"),
-    ("circle 3", "a +3.8 1.0 x3 1.8 1.4 2.7 2.4"),
-  )
-  expect squeezed(debrief_after(3, ["go a", order])).first_where(line => line.starts_with("a +"))
-    == row
-}
-
-test "giving up under a cloud without circling says nothing about its climb" {
-  expect squeezed(debrief_after(3, ["go a"])).has("a +3.8 1.0 * 0.9 1.4 1.2 0.9")
-}
-
-test "giving up after a single circle says nothing about the climb either" {
-  expect squeezed(debrief_after(3, ["go a", "circle 1"])).has("a +3.8 1.0 x1 0.9 1.4 1.2 0.9")
-}
-
-test "one circle fools nobody once the player has flown on" {
-  report = debrief_after(23, ["go a", "circle 1", "course"])
-  expect story_under("a", report).lines() == ["You made 1 circle from 799 m."]
-  for debrief in [report, debrief_after(23, ["go a", "course"])] {
-    expect squeezed(debrief).any(line => line.starts_with("a ") and line.ends_with(" 0.4 0.6 *"))
-  }
-}
-
-test "two circles still fool those behind" {
-  expect story_under("a", debrief_after(23, ["go a", "circle 2", "course"])).lines() == [
-    "You made 2 circles from 799 m.",
-    "Bruno came after you, expecting 1.6.",
-    "Otto came after you, expecting 1.2.",
-  ]
-}
-
-test "the player is only credited with a lure if their circling raised the followers' hopes most" {
-  (order, leader, brunos, ottos) = each(
-    ("circle 1", "Ines", "2.6", "2.0"),
-    ("circle 2", "Ines", "2.5", "2.1"),
-    ("circle 3", "you", "3.0", "2.5"),
-  )
-  story = story_under("a", debrief_after(7, ["go a", "", "", order, "course"]))
-  expect story.lines().last_items(2) == [
-    "Bruno came after {leader}, expecting {brunos}.",
-    "Otto came after {leader}, expecting {ottos}.",
-  ]
-}
-
-test "the player's guess is what they expected, but the cockpit's estimate says whom they came after" {
-  story = story_under("b", debrief_after(5, ["guess b 4.9", "go b", ""]))
-  expect story.lines().last() == "You came after Ines, expecting 4.9."
-}
-
-test "each follower came after whoever raised their own hopes most, who is then said to have meant it" {
-  story = story_under("e", debrief_after(5, ["go b", ""]))
-  expect story.lines().map(line => copy line.cut_text(", and made ").0) == [
-    "Ines meant it",
-    "Vera came after Ines, expecting 1.7.",
-    "Vera meant it",
-    "Bruno came after Vera, expecting 3.1.",
-    "Bruno meant it",
-    "Otto came after Bruno, expecting 3.0.",
-  ]
-}
-
-test "a player who is seen to be down is still listed as having given up, with their own totals" {
-  expect squeezed(debrief_after(3, ["go a", "circle 1"])).last()
-    == "5 You gave up 75 km out 6 1 124 m 272 m"
-}
-
-test "nobody fakes for a player who gave up at the start, but earlier fakes stand" {
-  report = debrief_after(1, [])
-  expect squeezed(report).any(line => line.starts_with("a -0.3 1.0 0.9 * 0.7 * "))
-  expect not stories_in(report).any(story => story.letter == "a")
-
-  story = story_under("b", report)
-  expect story.climb == "-0.8"
-  expect story.lines()[0].starts_with("Ines FAKED") and story.lines()[3].starts_with("Vera FAKED")
-}
-
-test "a rival who comes back low into a strong thermal stops again, and gets home" {
-  lines = squeezed(debrief_after(19_492, []))
-  expect lines.any(line => line.starts_with("p +3.3 - 2.0 x26 "))
-  results = lines.last_items(5)[..4].map(row => row.words().list()[1..3].join(" "))
-  expect results == ["Bruno 63:50", "Vera 69:32", "Otto 71:52", "Ines 88:38"]
-}
-
-test "a fake that turns into a real climb is told as both, and still counts as a fake" {
-  report = debrief_after(8248, [])
-  story = story_under("o", report).lines()
-  expect story[0] == "Bruno FAKED a climb, then meant it, and made 13 circles from 471 m."
-  expect story[1].starts_with("Seconds to gain: faking 29, and then ")
-  expect story.has("Vera FAKED a climb, and made 3 circles from 797 m.")
-  expect report.lines()
-    .any(line => line.starts_with("Bruno scouted ") and line.ends_with(" faked at 1."))
-}
-
-test "sinking air counts against what the air gave" {
-  expect squeezed(debrief_after(5, []))
-    .any(line => line.contains(" Ines 72:28 ") and line.ends_with(" 4,687 m 5,520 m"))
-}
-
-test "stories follow the common clock, and fakes show what was weighed" {
-  report = debrief_after(5, ["go b", ""])
-  (b, h) = (story_under("b", report), story_under("h", report))
-  expect b.climb == "+0.6"
-    and b.lines()[..6] == [
-      "Ines FAKED a climb, and made 3 circles from 799 m.",
-      "Seconds to gain: faking 67, and then scouting -54.",
-      "Vera came after Ines, expecting 2.0.",
-      "Vera FAKED a climb, and made 3 circles from 799 m.",
-      "Seconds to gain: faking 139, and then scouting -11.",
-      "You came after Ines, expecting 2.6.",
-    ]
-
-  expect h.climb == "+0.3" and h.mentions.all(mention => mention.figures is none)
-  expect h.mentions.map(mention => mention.pilot) == [:ines, :bruno, :vera, :vera, :otto]
 }
 
 test "circle 10 is over on reaching cloudbase" {

@@ -61,6 +61,12 @@ pub fn game_after(day: Int, lines: [Str]) -> Game {
   game
 }
 
+// Gives these orders and then gives up.
+pub fn debrief_after(day: Int, lines: [Str]) -> Text {
+  var game = game_after(day, lines)
+  game.reply("quit")
+}
+
 // Gives an order, carries it on to its end, and returns the last reply.
 pub fn see_through(edit game: Game, line: Str) -> Text {
   var reply = game.reply(line)

@@ -1,4 +1,6 @@
 import ./helpers { Find, Stage, spot }
+import ./player { debrief_after }
+import ./screens { squeezed }
 import ./sky { Lift, Sky }
 
 const left = spot(9, -2)
@@ -177,4 +179,11 @@ test "a low return to a good climb is flown as a first visit, unless it would be
       }
     }
   }
+}
+
+test "a rival who comes back low into a strong thermal stops again, and gets home" {
+  lines = squeezed(debrief_after(19_492, []))
+  expect lines.any(line => line.starts_with("p +3.3 - 2.0 x26 "))
+  results = lines.last_items(5)[..4].map(row => row.words().list()[1..3].join(" "))
+  expect results == ["Bruno 63:50", "Vera 69:32", "Otto 71:52", "Ines 88:38"]
 }
