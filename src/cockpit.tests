@@ -1,6 +1,51 @@
+import ./game { Game, page_of, race_of }
 import ./helpers { Find, Stage, spot }
 import ./hex { Cell }
+import ./player { game_after, sensible_order }
+import ./screens { row_of }
 import ./sky { Lift }
+
+// Reads a figure such as "-1.40" or "1,000" in hundredths.
+fn hundredths(figure: Str) -> Int {
+  number = figure.replace(",", "").to_float() else panic("it's a number")
+  (number * 100.0).round().to_int() else panic("it's finite")
+}
+
+// The figures here are those on the rules page.
+fn expect_true_log(game: Game) {
+  own = race_of(game).player
+  var height = own.height
+  for line in reverse page_of(game, :log).lines()[1..] {
+    words = line.words().list()
+    [name, from, _, seconds, air, sink, change, _] = words.last_items(8) else panic("it's a row")
+    expect (seconds, sink) == match name {
+      "slow" => ("40", "-0.80")
+      "cruise" => ("30", "-1.40")
+      "fast" => ("24", "-2.50")
+      else => ("20", "-1.00")
+    }
+
+    expect hundredths(change) * 100 == (hundredths(air) + hundredths(sink)) * hundredths(seconds)
+    height -= hundredths(change)
+    expect hundredths(from) == height / 100 * 100
+  }
+}
+
+fn expect_true_climbs(game: Game) {
+  view = race_of(game).player_view()
+  page = page_of(game, :clouds)
+  for cloud in view.chart.clouds {
+    lift = race_of(game).secrets().day.sky.thermals.get(cloud.cell) else panic("it has a thermal")
+    has_been_inside = view.glider.log.any(entry => entry.cell == cloud.cell)
+    expect row_of(page, cloud.letter).has(
+      if has_been_inside {
+        units.signed_rate(lift - 100)
+      } else {
+        "{units.rate(view.belief(cloud.cell).climb)}?"
+      }
+    )
+  }
+}
 
 test "the panel shows what was felt and what was seen, whatever the next thermal holds" (
   hidden: Lift,
@@ -85,4 +130,24 @@ test "the list still shows a single circle, though the estimate takes it as flyi
   stage.circle(:vera, 1)
   stage.go(:vera, spot(5))
   expect panel(stage.view(:player), :cruise).ends_with(" 0.5?  Vera circled x1")
+}
+
+test "the list keeps a rival's circles while they fly back through the cloud" {
+  var game = game_after(8489, ["go b fast", "circle 3", "circle 3", "circle 3"])
+  expect page_of(game, :clouds).contains("Ines circled")
+  expect game.reply("go d cruise").contains("\n  Ines  4 km behind, gliding under b")
+  expect row_of(page_of(game, :clouds), "b").has("Ines")
+}
+
+test "all through a game, the panel, the log and the list show the true heights and climbs" (
+  seed: Int,
+) {
+  var game = Game.new(seed)
+  while not game.is_over {
+    expect page_of(game, :look)
+      .contains(" | {(race_of(game).player.height / 100).with_commas()} m | ")
+    expect_true_log(game)
+    expect_true_climbs(game)
+    _ = game.reply(sensible_order(game).line())
+  }
 }
