@@ -1,7 +1,7 @@
 import ./game { Game, page_of, race_of }
 import ./helpers { Find, Stage, spot }
 import ./hex { Cell }
-import ./player { game_after, sensible_order }
+import ./player { game_after, high_under_m, sensible_order }
 import ./screens { row_of }
 import ./sky { Lift }
 
@@ -122,6 +122,21 @@ test "the panel shows the player's marks from yesterday, even for a rival at the
     "  Bruno at the start",
     "  Otto  at the start (has marked 4 good, 0 poor)",
   ]
+}
+
+test "the panel has a flying rival's marks, but none for one who has landed" {
+  lines = page_of(high_under_m(), :look).lines()
+  expect lines[0].starts_with("== 30:40 |")
+  expect lines[3..5] == [
+    "  Ines  landed out, 41 km from the finish",
+    "  Vera  level, circling under m (has marked 3 good, 1 poor)",
+  ]
+}
+
+test "the panel says no more of a rival who has finished" {
+  lines = page_of(game_after(34, ["go f", "", "climb"]), :look).lines()
+  expect lines[0].starts_with("== 63:40 | 1,205 m |")
+  expect lines[3..6] == ["  Ines  finished", "  Vera  finished", "  Bruno 58 km ahead, gliding"]
 }
 
 test "the list still shows a single circle, though the estimate takes it as flying on" {

@@ -61,6 +61,11 @@ pub fn game_after(day: Int, lines: [Str]) -> Game {
   game
 }
 
+// Returns day 12 at 30:40, with the player at cloudbase under m, 42 km from home.
+pub fn high_under_m() -> Game {
+  game_after(12, ["go d", "climb", "go g", "climb", "go m", "go m", "climb"])
+}
+
 // Gives these orders and then gives up.
 pub fn debrief_after(day: Int, lines: [Str]) -> Text {
   var game = game_after(day, lines)

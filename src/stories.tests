@@ -75,3 +75,9 @@ test "stories follow the common clock, and fakes show what was weighed" {
   expect h.climb == "+0.3" and h.mentions.all(mention => mention.figures is none)
   expect h.mentions.map(mention => mention.pilot) == [:ines, :bruno, :vera, :vera, :otto]
 }
+
+test "a fake's figures have both following and scouting, where both were weighed" {
+  story = story_under("b", debrief_after(163, ["go a", "circle 3"]))
+  fake = story.mentions.first_where(mention => mention.text.starts_with("Bruno FAKED"))
+  expect fake?.figures == "Seconds to gain: faking 12, and then following you -129 or scouting -41."
+}
