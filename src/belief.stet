@@ -3,7 +3,8 @@
 import random
 import ./glider { Glider }
 import ./hex { Cell }
-import ./lookout { Lookout, Record, Sign }
+import ./lookout { Lookout, Sign }
+import ./marks { has_seen_mark }
 import ./pilots { Pilot }
 import ./sky { Chart }
 
@@ -11,12 +12,6 @@ import ./sky { Chart }
 pub data View { pilot: Pilot, glider: read Glider, chart: read Chart, lookout: read Lookout }
 
 pub const average_climb = 100
-
-// Circling in less than this is either a lie or desperation, and an onlooker can't tell which.
-pub const poor_climb = 100
-
-// One circle could be a look around. This many say that there's lift.
-pub const marking_circles = 2
 
 // A pilot who leaves sooner than this probably didn't like the climb.
 pub const convincing_circles = 3
@@ -90,7 +85,7 @@ fn View.hint_from(self, other: Pilot, cell: Cell) -> Hint? {
 // trust, so it counts as a visit without circling.
 fn View.heeded_sign(self, other: Pilot, cell: Cell) -> Sign? {
   sign = try @lookout.sign(other, cell)
-  is_short_stay = sign is :left_after(circles) and circles < marking_circles
+  is_short_stay = sign is :left_after(_) and not marks.is_mark(sign)
   if not is_short_stay { return sign }
   if @lookout.last_seen(other).cell == cell { none } else { :passed }
 }
@@ -105,77 +100,15 @@ fn first_guess(pilot: Pilot, cell: Cell) -> Int {
 fn suggested_climb(sign: Sign) -> Int {
   if sign.circles() >= tiresome_circles { return 140 }
   match sign {
-    :circling(circles) => if circles < marking_circles { 260 } else { 340 }
+    :circling(_) => if marks.is_mark(sign) { 340 } else { 260 }
     :left_after(circles) => if circles < convincing_circles { 170 } else { 300 }
     :passed => 0
   }
 }
 
-spec fn View.has_seen_mark(self, other: Pilot, cell: Cell) -> Bool {
-  (@lookout.sign(other, cell)?.circles() else 0) >= 2
-}
-
-// Counts the marker's marks in the good, or else the poor, thermals that both this pilot and the
-// finder have been inside.
-spec fn View.shared_marks(self, finder: Pilot, marker: Pilot, is_good: Bool) -> Int {
-  @glider.felt.count((cell, lift) => {
-    @has_seen_mark(marker, cell)
-      and (finder == @pilot or @lookout.has_visited(finder, cell))
-      and (lift >= 200) == is_good
-  })
-}
-
-// Only the thermals that this pilot has been inside count, since they can't check the rest.
-pub fn View.found_today(self, other: Pilot) -> Record {
-  claim result.good
-    == @glider.felt.count((cell, lift) => @has_seen_mark(other, cell) and lift >= 200)
-  claim result.poor
-    == @glider.felt.count((cell, lift) => @has_seen_mark(other, cell) and lift < 200)
-
-  @found_today_by(@pilot, other)
-}
-
-// Returns true if the marker has marked this cell, and the finder has been in it, in either order.
-pub fn View.is_found_by(self, finder: Pilot, marker: Pilot, cell: Cell) -> Bool {
-  sign = @lookout.sign(marker, cell) else return false
-  has_been_inside = if finder == @pilot {
-    @glider.felt.has(cell)
-  } else {
-    @lookout.has_visited(finder, cell)
-  }
-
-  sign.circles() >= marking_circles and has_been_inside
-}
-
-// This pilot sees where anybody has been, but can only tell good from poor where they've been too.
-fn View.found_today_by(self, finder: Pilot, marker: Pilot) -> Record {
-  claim result.good == @shared_marks(finder, marker, true)
-  claim result.poor == @shared_marks(finder, marker, false)
-
-  var record = Record {}
-  for cell, lift in @glider.felt {
-    if not @is_found_by(finder, marker, cell) { continue }
-    if glider.climb_in(lift) < poor_climb { record.poor += 1 } else { record.good += 1 }
-  }
-
-  record
-}
-
-// Returns as much as this pilot knows of the finder's record of the marker.
-pub fn View.record_kept_by(self, finder: Pilot, marker: Pilot) -> Record {
-  spec yesterday = @lookout.carried.found_by(finder, marker)
-  claim result.good == yesterday.good + @shared_marks(finder, marker, true)
-  claim result.poor == yesterday.poor + @shared_marks(finder, marker, false)
-
-  (carried, today) = (@lookout.carried.found_by(finder, marker), @found_today_by(finder, marker))
-  Record { good: carried.good + today.good, poor: carried.poor + today.poor }
-}
-
-pub fn View.record_of(self, other: Pilot) -> Record { @record_kept_by(@pilot, other) }
-
 // Trust is lost much faster than it's won.
 fn View.trust_in(self, other: Pilot) -> Int {
-  record = @record_of(other)
+  record = marks.found_since_yesterday(self, @pilot, other)
   @pilot.trust * (2 + record.good) / (2 + 8 * record.poor)
 }
 
@@ -185,7 +118,7 @@ pub proof fn trust_rests_on_own_finds(a: View, b: View, other: Pilot) {
   require a.pilot == b.pilot, identical(a.glider, b.glider)
   require a.lookout.carried.found_by(a.pilot, other) == b.lookout.carried.found_by(b.pilot, other)
   require every entry in a.glider.log {
-    a.has_seen_mark(other, entry.cell) == b.has_seen_mark(other, entry.cell)
+    has_seen_mark(a, other, entry.cell) == has_seen_mark(b, other, entry.cell)
   }
 
   claim a.trust_in(other) == b.trust_in(other)

@@ -1,4 +1,6 @@
 import ./helpers { Find, Stage, spot, true_leader }
+import ./lookout { Record }
+import ./marks { found_since_yesterday, found_today }
 import ./sky { Lift }
 
 test "circling looks the same from afar, whatever the thermal's strength" (lift: Lift) {
@@ -76,7 +78,9 @@ test "a visit that can't be held against a pilot counts as one without circling,
       var stage = stage_after(visits, carried)
       believed = stage.view(onlooker).belief(cloud)
       stage.go(onlooker, cloud)
-      if stage.view(onlooker).found_today(visitor) == Record {} { expect believed == plain }
+      if found_today(stage.view(onlooker), onlooker, visitor) == Record {} {
+        expect believed == plain
+      }
     }
   }
 }
@@ -110,9 +114,9 @@ test "a pilot who is caught circling in a poor climb is believed less by those w
   expect stage.view(:player).belief(spot(6)).climb == 260
 
   stage.go(:player, spot(2))
-  expect stage.view(:player).record_of(:vera) == Record { poor: 1 }
+  expect found_since_yesterday(stage.view(:player), :player, :vera) == Record { poor: 1 }
   expect stage.view(:player).belief(spot(6)).climb == 168
-  expect stage.view(:bruno).record_of(:vera) == Record {}
+  expect found_since_yesterday(stage.view(:bruno), :bruno, :vera) == Record {}
 }
 
 test "yesterday's marks are added to today's, for the pilot who found them and nobody else" {
@@ -124,42 +128,11 @@ test "yesterday's marks are added to today's, for the pilot who found them and n
   }
 
   expect stage.view(:player).belief(spot(6)).climb == 206
-  expect stage.view(:bruno).record_of(:vera) == Record {}
-  expect stage.view(:vera).record_of(:player) == Record {}
+  expect found_since_yesterday(stage.view(:bruno), :bruno, :vera) == Record {}
+  expect found_since_yesterday(stage.view(:vera), :vera, :player) == Record {}
 
   stage.go(:player, spot(2))
-  expect stage.view(:player).found_today(:vera) == Record { poor: 1 }
-  expect stage.view(:player).record_of(:vera) == Record { good: 2, poor: 2 }
+  expect found_today(stage.view(:player), :player, :vera) == Record { poor: 1 }
+  expect found_since_yesterday(stage.view(:player), :player, :vera) == Record { good: 2, poor: 2 }
   expect stage.view(:player).belief(spot(6)).climb == 173
-}
-
-test "a rival finds a mark of two circles, whichever of them was there first" {
-  (circles, lift, found) =
-    each((1, 200, Record {}), (2, 200, Record { good: 1 }), (2, 199, Record { poor: 1 }))
-  var stage = Stage.new([(spot(2), lift)])
-  for pilot in [Pilot.player, :ines, :vera] { stage.go(pilot, spot(2)) }
-  stage.go(:ines, spot(3))
-  stage.circle(:vera, circles)
-  stage.go(:vera, spot(3))
-  stage.go(:bruno, spot(2))
-
-  view = stage.view(:player)
-  for finder in [Pilot.player, :ines, :bruno] { expect view.record_kept_by(finder, :vera) == found }
-  expect view.record_kept_by(:otto, :vera) == Record {}
-  expect view.record_kept_by(:vera, :ines) == Record {}
-}
-
-test "a rival's record is known from yesterday, and from today only where the player has been" (
-  lift: Lift,
-) {
-  var stage =
-    Stage.new([(spot(2), lift)], [Find { finder: :ines, marker: :vera, good: 2, poor: 1 }])
-  for pilot in [Pilot.ines, :vera] { stage.go(pilot, spot(2)) }
-  stage.circle(:vera, 2)
-  expect stage.view(:player).record_kept_by(:ines, :vera) == Record { good: 2, poor: 1 }
-  expect stage.view(:player).record_kept_by(:vera, :ines) == Record {}
-
-  stage.go(:player, spot(2))
-  record = stage.view(:player).record_kept_by(:ines, :vera)
-  expect record.good + record.poor == 4 and record == stage.view(:ines).record_of(:vera)
 }

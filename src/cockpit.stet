@@ -3,7 +3,8 @@ import unicode
 import ./belief { View }
 import ./final_glide { Report }
 import ./glider { Entry, Glider, Speed }
-import ./lookout { Sign }
+import ./lookout { Record, Sign }
+import ./marks
 import ./pilots { Pilot }
 import ./sky { Cloud }
 import ./units
@@ -66,8 +67,12 @@ fn whereabouts(view: View, other: Pilot) -> Text {
   "{gap}, {if seen.is_circling { "circling" } else { "gliding" }}{place}{reputation(view, other)}"
 }
 
+fn own_record(view: View, other: Pilot) -> Record {
+  marks.found_since_yesterday(view, view.pilot, other)
+}
+
 fn reputation(view: View, other: Pilot) -> Text {
-  record = view.record_of(other)
+  record = own_record(view, other)
   if record.good + record.poor == 0 { return "" }
   " (has marked {record.good} good, {record.poor} poor)"
 }
@@ -126,18 +131,18 @@ pub fn marks_table(view: View) -> Text {
 // Returns true if calling a mark that was found here good or poor would give away the climb.
 fn is_left_out(view: View, cloud: Cloud) -> Bool {
   not view.glider.felt.has(cloud.cell) and Pilot.all.any(finder => {
-    Pilot.all.any(marker => marker != finder and view.is_found_by(finder, marker, cloud.cell))
+    Pilot.all.any(marker => marker != finder and marks.has_found(view, finder, marker, cloud.cell))
   })
 }
 
 fn marks_entry(view: View, finder: Pilot, marker: Pilot) -> Text {
   // The pilot's own row has the record that their panel is drawn from.
   claim if finder == view.pilot and marker != finder {
-    result == "{view.record_of(marker).good}/{view.record_of(marker).poor}"
+    result == "{own_record(view, marker).good}/{own_record(view, marker).poor}"
   }
 
   if finder == marker { return "-" }
-  record = view.record_kept_by(finder, marker)
+  record = marks.found_since_yesterday(view, finder, marker)
   "{record.good}/{record.poor}"
 }
 

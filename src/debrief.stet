@@ -6,6 +6,7 @@ import ./glider { Glider }
 import ./hex { Cell }
 import ./lookout { Marks }
 import ./maps
+import ./marks
 import ./pilots { Pilot }
 import ./points { Outcome }
 import ./race { Race }
@@ -59,15 +60,15 @@ pub fn report(race: Race) -> Text {
 // Returns what a contest keeps of a race, once everybody is down.
 pub fn result(race: Race) -> DayResult {
   flights = flights_in(race)
-  var marks = Marks {}
+  var found = Marks {}
   for flight in flights {
     view = View { ..race.player_view(), pilot: flight.pilot, glider: flight.glider }
     for other in view.others() {
-      marks.records[(flight.pilot, other)] = view.found_today(other)
+      found.records[(flight.pilot, other)] = marks.found_today(view, flight.pilot, other)
     }
   }
 
-  DayResult { outcomes: flights.map(flight => Outcome.of(flight.glider)), marks }
+  DayResult { outcomes: flights.map(flight => Outcome.of(flight.glider)), marks: found }
 }
 
 fn true_climb(day: Day, cloud: Cell) -> Int {
@@ -113,7 +114,7 @@ fn habits(rival: Flight) -> Text {
 // Tells the story of a poor climb: who marked it and why, and who came because of that.
 fn lure_story(day: Day, flights: [Flight], cloud: Cloud) -> Text? {
   truth = true_climb(day, cloud.cell)
-  if truth >= belief.poor_climb { return none }
+  if truth >= marks.poor_climb { return none }
 
   visitors = flights.filter(flight => flight.glider.felt.has(cloud.cell))
   var lines = List<Text>()

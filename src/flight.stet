@@ -5,7 +5,8 @@ import ./course { Leg }
 import ./final_glide { margin }
 import ./glider { Glider, Move, Speed }
 import ./hex { Cell }
-import ./lookout { Lookout, Sign }
+import ./lookout { Lookout }
+import ./marks
 import ./orders { Refusal, Task, Way }
 import ./race { Race }
 import ./units
@@ -233,13 +234,14 @@ fn rival_news(before: Lookout, view: View, task: Task) -> List<Text> {
     if view.glider.felt.has(cloud.cell) { continue }
     if not is_target and not cockpit.is_nearby(view.glider, cloud) { continue }
 
-    was_marked = view.others().any(other => is_marking(before.sign(other, cloud.cell)))
+    was_marked = view.others().any(other => marks.has_marked(before, other, cloud.cell))
     was_passed = view.others().any(other => before.sign(other, cloud.cell) == :passed)
     for other in view.others() {
       sign = view.lookout.sign(other, cloud.cell)
       if sign == before.sign(other, cloud.cell) { continue }
 
-      is_first_mark = not is_target and not was_marked and is_marking(sign)
+      is_first_mark =
+        not is_target and not was_marked and marks.has_marked(view.lookout, other, cloud.cell)
       has_left = view.lookout.last_seen(other).cell != cloud.cell
       match sign {
         some(:passed) if is_target and not was_passed =>
@@ -259,8 +261,4 @@ fn rival_news(before: Lookout, view: View, task: Task) -> List<Text> {
   }
 
   news
-}
-
-fn is_marking(sign: Sign?) -> Bool {
-  sign is some(seen) and seen.circles() >= belief.marking_circles
 }

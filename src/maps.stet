@@ -3,6 +3,7 @@ import ./belief { View }
 import ./course { Leg }
 import ./glider { Glider }
 import ./hex { Cell }
+import ./marks
 import ./pilots { Pilot }
 import ./sky { Chart, Day }
 
@@ -38,7 +39,7 @@ pub fn revealed(day: Day, player: Glider) -> Text {
     climb = glider.climb_in(lift)
     air[cell] = if climb >= strong_climb {
       "^"
-    } else if climb >= belief.poor_climb {
+    } else if climb >= marks.poor_climb {
       "+"
     } else {
       " "

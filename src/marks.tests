@@ -1,13 +1,49 @@
-// Who has found whose marks to be good or poor.
 import ./game { Game }
+import ./helpers { Find, Stage, spot }
 import ./player { game_after, see_through }
 import ./screens { marks_in }
+import ./sky { Lift }
 
 // Returns the rows of a `marks` page that has this entry everywhere off the diagonal.
 fn marks_all(entry: Str) -> List<Text> {
   List.filled_by(5, row => {
     List.filled_by(5, column => if row == column { "-" } else { entry }).join(" ")
   })
+}
+
+test "a rival finds a mark of two circles, whichever of them was there first" {
+  (circles, lift, found) =
+    each((1, 200, Record {}), (2, 200, Record { good: 1 }), (2, 199, Record { poor: 1 }))
+  var stage = Stage.new([(spot(2), lift)])
+  for pilot in [Pilot.player, :ines, :vera] { stage.go(pilot, spot(2)) }
+  stage.go(:ines, spot(3))
+  stage.circle(:vera, circles)
+  stage.go(:vera, spot(3))
+  stage.go(:bruno, spot(2))
+
+  view = stage.view(:player)
+  for finder in [Pilot.player, :ines, :bruno] {
+    expect found_since_yesterday(view, finder, :vera) == found
+  }
+
+  expect found_since_yesterday(view, :otto, :vera) == Record {}
+  expect found_since_yesterday(view, :vera, :ines) == Record {}
+}
+
+test "a rival's record is known from yesterday, and from today only where the player has been" (
+  lift: Lift,
+) {
+  var stage =
+    Stage.new([(spot(2), lift)], [Find { finder: :ines, marker: :vera, good: 2, poor: 1 }])
+  for pilot in [Pilot.ines, :vera] { stage.go(pilot, spot(2)) }
+  stage.circle(:vera, 2)
+  expect found_since_yesterday(stage.view(:player), :ines, :vera) == Record { good: 2, poor: 1 }
+  expect found_since_yesterday(stage.view(:player), :vera, :ines) == Record {}
+
+  stage.go(:player, spot(2))
+  record = found_since_yesterday(stage.view(:player), :ines, :vera)
+  expect record.good + record.poor == 4
+    and record == found_since_yesterday(stage.view(:ines), :ines, :vera)
 }
 
 test "help lists marks, which has nothing to count while only the marker has been there" {

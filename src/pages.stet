@@ -1,8 +1,8 @@
 // The pages that explain the game. Their figures come from the constants that the gliders fly by.
 import unicode
-import ./belief
 import ./course
 import ./glider { Speed }
+import ./marks
 import ./points
 import ./sky
 import ./units
@@ -88,7 +88,7 @@ pub fn contest_rules() -> Text {
     After the first day the highest total starts first, and the rest follow two minutes
     apart in order of totals. Equal totals keep the previous day's start order.
 
-    Two circles mark a thermal, and the mark is poor if the climb is under {units.rate(belief.poor_climb)} m/s.
+    Two circles mark a thermal, and the mark is poor if the climb is under {units.rate(marks.poor_climb)} m/s.
     Once everybody is down, each pilot counts the others' good and poor marks, from all
     of that day's circling in the thermals that they were inside themselves. Those counts
     carry into the next day alone, and are added to its finds for trust, estimates and

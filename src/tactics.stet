@@ -5,6 +5,7 @@ import ./course { longest_detour }
 import ./final_glide
 import ./glider { Glider, Move, Speed, stops_in }
 import ./hex { Cell }
+import ./marks
 import ./pilots { Pilot }
 import ./sky
 
@@ -120,7 +121,7 @@ fn should_climb(view: View, next: Plan?) -> Bool {
 // third time. That limits the height they can gain, so every flight ends.
 fn may_stop(own: Glider, climb: Int) -> Bool {
   if earlier_stops(own) >= most_stops { return false }
-  not has_come_back(own) or (climb >= belief.poor_climb and arrival_height(own) < desperate_height)
+  not has_come_back(own) or (climb >= marks.poor_climb and arrival_height(own) < desperate_height)
 }
 
 fn has_come_back(own: Glider) -> Bool {
@@ -204,7 +205,7 @@ fn weigh_fake(view: View) -> Choice? {
   own = view.glider
   climb = try own.climb_here()
   circles = belief.convincing_circles - own.circles_in(own.cell)
-  if climb >= belief.poor_climb or circles <= 0 or earlier_stops(own) > 0 { return none }
+  if climb >= marks.poor_climb or circles <= 0 or earlier_stops(own) > 0 { return none }
 
   gain = circles * glider.circle_seconds * climb
   if own.height + gain < view.pilot.reserve + faking_margin { return none }
@@ -238,17 +239,8 @@ fn harm_to(view: View, other: Pilot) -> Int {
   odds * (route.detour * seconds_per_km + disappointment_seconds) / 100
 }
 
-// Returns true if the rival has been inside a poor thermal that this pilot marked, today or the day
-// before.
 fn has_caught_out(view: View, other: Pilot) -> Bool {
-  if view.lookout.carried.found_by(other, view.pilot).poor > 0 { return true }
-
-  view.glider.felt.any((cell, lift) => {
-    glider.climb_in(lift) < belief.poor_climb
-      and view.lookout.has_visited(other, cell)
-      and view.lookout.sign(view.pilot, cell) is some(sign)
-      and sign.circles() >= belief.marking_circles
-  })
+  marks.found_since_yesterday(view, other, view.pilot).poor > 0
 }
 
 // With no cloud in safe reach, a pilot spends the reserve on the likeliest one nearby.
