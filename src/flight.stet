@@ -1,18 +1,11 @@
 // Flies one of the player's tasks, a move at a time, until there's something to decide.
-import ./belief { View }
-import ./cockpit
-import ./course { Leg }
 import ./final_glide { margin }
 import ./glider { Glider, Move, Speed }
 import ./hex { Cell }
-import ./lookout { Lookout }
-import ./marks
+import ./news { Readings }
 import ./orders { Refusal, Task, Way }
 import ./race { Race }
-import ./units
 import ./sky
-
-const low_height = 25_000
 
 // `rest` is what's left of a task that was interrupted.
 pub data Outcome { news: List<Text>, rest: Task? }
@@ -142,14 +135,8 @@ pub fn fly(edit race: Race, task: Task, speed: Speed) -> Outcome {
     if race.player.status is not :flying { return Outcome { news: [], rest: none } }
 
     rest = rest_of(current, earlier, race.player)
-    view = race.player_view()
-    is_on_final_glide = current is :course and can_finish(race.player, speed)
-    var news = List<Text>()
-    if not is_on_final_glide {
-      news = own_news(earlier, race.player, current, speed) + rival_news(seen_before, view, current)
-    }
-
-    if rest is none or not news.is_empty() { return Outcome { news, rest } }
+    items = news.of_move(earlier, seen_before, race.player_view(), current, speed)
+    if rest is none or not items.is_empty() { return Outcome { news: items, rest } }
     current = rest else panic("the task isn't done")
   }
 }
@@ -173,18 +160,6 @@ fn next_move(own: Glider, task: Task, speed: Speed) -> Move {
   }
 }
 
-// What a move may change that's worth news. Copying the glider would copy its whole log.
-data Readings { height: Int, leg: Leg, can_finish: Bool, thermals_felt: Int }
-
-fn Readings.of(own: Glider, speed: Speed) -> Readings {
-  Readings {
-    height: own.height,
-    leg: own.leg,
-    can_finish: can_finish(own, speed),
-    thermals_felt: own.felt.size,
-  }
-}
-
 // Returns what's left of the task after one move, or none if it's done.
 fn rest_of(task: Task, before: Readings, after: Glider) -> Task? {
   match task {
@@ -196,69 +171,4 @@ fn rest_of(task: Task, before: Readings, after: Glider) -> Task? {
       if circles == 1 or has_topped_out { none } else { :circle(circles - 1) }
     }
   }
-}
-
-fn can_finish(own: Glider, speed: Speed) -> Bool { final_glide.report(own, speed) is :reachable(_) }
-
-// Returns what one move has changed for the player. A final glide that's going well isn't
-// disturbed.
-fn own_news(before: Readings, own: Glider, task: Task, speed: Speed) -> List<Text> {
-  var news = List<Text>()
-  if can_finish(own, speed) != before.can_finish {
-    verdict = if can_finish(own, speed) { "now" } else { "no longer" }
-    news.push("Home is {verdict} reachable at {speed.name}, in still air.")
-  }
-
-  if task is :course and own.leg != before.leg { news.push("You round {before.leg.title}.") }
-  if own.height < low_height <= before.height { news.push("You're getting low.") }
-  if before.height < sky.cloudbase <= own.height { news.push("You're at cloudbase.") }
-
-  is_on_the_way = task.cloud() != own.cell
-  if is_on_the_way
-      and own.felt.size > before.thermals_felt
-      and own.climb_here() is some(climb)
-      and climb > 0 {
-    news.push("You fly into a thermal of {units.signed_rate(climb)} m/s on the way.")
-  }
-
-  news
-}
-
-// Returns what the rivals have just given away that might change where a gliding player is heading.
-fn rival_news(before: Lookout, view: View, task: Task) -> List<Text> {
-  var news = List<Text>()
-  if task is :climb(_) | :circle(_) { return news }
-
-  for cloud in view.chart.clouds {
-    is_target = task.cloud() == cloud.cell
-    if view.glider.felt.has(cloud.cell) { continue }
-    if not is_target and not cockpit.is_nearby(view.glider, cloud) { continue }
-
-    was_marked = view.others().any(other => marks.has_marked(before, other, cloud.cell))
-    was_passed = view.others().any(other => before.sign(other, cloud.cell) == :passed)
-    for other in view.others() {
-      sign = view.lookout.sign(other, cloud.cell)
-      if sign == before.sign(other, cloud.cell) { continue }
-
-      is_first_mark =
-        not is_target and not was_marked and marks.has_marked(view.lookout, other, cloud.cell)
-      has_left = view.lookout.last_seen(other).cell != cloud.cell
-      match sign {
-        some(:passed) if is_target and not was_passed =>
-          news.push("{other.title} flies on past {cloud.letter} without circling.")
-        some(:circling(_)) if is_first_mark =>
-          news.push("{other.title} is circling under {cloud.letter}.")
-        some(:left_after(circles)) if has_left => {
-          if is_first_mark or (is_target and circles <= belief.convincing_circles) {
-            news.push(
-              "{other.title} leaves {cloud.letter} after only {circles.with_noun("circle")}."
-            )
-          }
-        }
-        else => {}
-      }
-    }
-  }
-
-  news
 }
