@@ -79,7 +79,7 @@ fn Contest.begin_day(edit self) -> Text {
 fn Contest.score_day(edit self) {
   proved require @game.is_over
 
-  @standings.add(@game.result())
+  @standings.add(@game.day_result())
 }
 
 // Ends the contest, after giving up and scoring any day that's under way.

@@ -17,6 +17,8 @@ import ./tactics
 
 data Flight { pilot: Pilot, start: Int, glider: Glider, diary: Diary }
 
+fn Flight.outcome(self) -> Outcome { Outcome.of(@glider) }
+
 // Returns the flights in the order of `Pilot.all`.
 fn flights_in(race: Race) -> List<Flight> {
   player = Flight {
@@ -53,12 +55,13 @@ pub fn report(race: Race) -> Text {
     {(flights[1..].map(rival => habits(rival)) + stories).join("\n")}
 
     RESULTS
-    {results(flights)}
+    {results_table(flights)}
     """
 }
 
-// Returns what a contest keeps of a race, once everybody is down.
-pub fn result(race: Race) -> DayResult {
+// Returns what a contest keeps of a race, once everybody is down. It prints nothing, but it's here
+// because it reads the rivals' instruments, and package.stet lets only the debrief do that.
+pub fn day_result(race: Race) -> DayResult {
   flights = flights_in(race)
   var found = Marks {}
   for flight in flights {
@@ -68,7 +71,7 @@ pub fn result(race: Race) -> DayResult {
     }
   }
 
-  DayResult { outcomes: flights.map(flight => Outcome.of(flight.glider)), marks: found }
+  DayResult { outcomes: flights.map(flight => flight.outcome()), marks: found }
 }
 
 fn true_climb(day: Day, cloud: Cell) -> Int {
@@ -184,19 +187,14 @@ fn plan_name(plan: tactics.Plan) -> Text {
   }
 }
 
-// Finishers are ranked by time, and the rest by how near they got. Equal results share a place.
-fn standing(flown: Glider) -> (Int, Int) {
-  if flown.status is :finished { (0, flown.clock) } else { (1, flown.to_go()) }
-}
-
-fn results(flights: [Flight]) -> Text {
+fn results_table(flights: [Flight]) -> Text {
+  everybody = flights.map(flight => flight.outcome())
   var rows: List<List<Text>> = [["", "", "", "km", "circles", "air gave", "sink took"]]
-  for flight in flights.sorted_by(flight => standing(flight.glider)) {
+  for flight in flights.sorted_by(flight => flight.outcome().place(everybody)) {
     flown = flight.glider
-    place = 1 + flights.count(other => standing(other.glider) < standing(flown))
     circles = flown.log.count(entry => entry.move is :circle)
     rows.push([
-      "{place}",
+      "{flight.outcome().place(everybody)}",
       flight.pilot.title,
       result_text(flown),
       "{flown.log.size - circles}",

@@ -8,7 +8,7 @@ import ./race { Race }
 import ./sky
 
 // `rest` is what's left of a task that was interrupted.
-pub data Outcome { news: List<Text>, rest: Task? }
+pub data Progress { news: List<Text>, rest: Task? }
 
 pub spec fn km_left(own: Glider, cloud: Cell, way: Way) -> Int {
   if way != :via(own.leg) { return own.cell.steps_to(cloud) }
@@ -74,7 +74,7 @@ pub fn listed_way(own: Glider, cloud: Cell) -> Way {
   if own.leg.route(own.cell, cloud).turns_first { :via(own.leg) } else { :straight }
 }
 
-pub fn fly(edit race: Race, task: Task, speed: Speed) -> Outcome {
+pub fn fly(edit race: Race, task: Task, speed: Speed) -> Progress {
   require race.player.status is :flying
 
   // However often it's interrupted, a visit ends at its cloud after exactly its way's kilometres.
@@ -132,11 +132,11 @@ pub fn fly(edit race: Race, task: Task, speed: Speed) -> Outcome {
       stays_on_course(start, before, race.player, speed)
     }
 
-    if race.player.status is not :flying { return Outcome { news: [], rest: none } }
+    if race.player.status is not :flying { return Progress { news: [], rest: none } }
 
     rest = rest_of(current, earlier, race.player)
     items = news.of_move(earlier, seen_before, race.player_view(), current, speed)
-    if rest is none or not items.is_empty() { return Outcome { news: items, rest } }
+    if rest is none or not items.is_empty() { return Progress { news: items, rest } }
     current = rest else panic("the task isn't done")
   }
 }

@@ -16,10 +16,10 @@ test "a visit stops for lift on the way, but not for a dead cloud" {
   var race = Race.new(day_with([(spot(2), 50), (spot(4), 300), (spot(9), 0)]))
   task: Task = :visit(spot(9), :straight)
   expect fly(edit race, task, :cruise)
-    == Outcome { news: ["You fly into a thermal of +2.0 m/s on the way."], rest: task }
+    == Progress { news: ["You fly into a thermal of +2.0 m/s on the way."], rest: task }
   expect fly(edit race, task, :cruise)
-    == Outcome { news: ["Ines flies on past c without circling."], rest: task }
-  expect fly(edit race, task, :cruise) == Outcome { news: [], rest: none }
+    == Progress { news: ["Ines flies on past c without circling."], rest: task }
+  expect fly(edit race, task, :cruise) == Progress { news: [], rest: none }
   expect race.player.cell == spot(9)
   expect fly(edit race, task, :cruise) fails Refusal { reason: "You're already there." }
   expect fly(edit race, :climb(120_000), :cruise) fails Refusal { .. }
@@ -38,10 +38,10 @@ test "a visit rounds a turnpoint that's on the way, unless it's direct" {
 test "endless circling stops at cloudbase, or else with a warning and then on the ground" {
   var race = Race.new(day_with([(spot(1), 400)]))
   expect fly(edit race, :circle(1000), :cruise)
-    == Outcome { news: ["You're getting low."], rest: :circle(962) }
+    == Progress { news: ["You're getting low."], rest: :circle(962) }
   _ = fly(edit race, :visit(spot(1), :straight), :cruise)
   expect fly(edit race, :circle(Int.max_value()), :cruise)
-    == Outcome { news: ["You're at cloudbase."], rest: none }
+    == Progress { news: ["You're at cloudbase."], rest: none }
   _ = fly(edit race, :course, :cruise)
   while race.player.status is :flying { _ = fly(edit race, :circle(Int.max_value()), :cruise) }
   expect race.player.status == :landed

@@ -139,12 +139,12 @@ fn Game.obey(edit self, order: Order) -> Text {
 
 fn Game.fly(edit self, task: Task, speed: Speed) -> Text {
   earlier_moves = @race.player.log.size
-  outcome = flight.fly(edit @race, task, speed)
+  progress = flight.fly(edit @race, task, speed)
   @speed = speed
-  @interrupted = outcome.rest
+  @interrupted = progress.rest
   if @race.player.status is not :flying { return @end() }
 
-  var news = copy outcome.news
+  var news = copy progress.news
   if cockpit.sink_note(@race.player.log[earlier_moves..]) is some(note) { news.insert(0, note) }
   news.map(item => "* {item}\n").join("") + @page(:look)
 }
@@ -192,10 +192,10 @@ pub fn Game.end(edit self) -> Text {
   "{ending}\n\n{debrief.report(@race)}"
 }
 
-pub fn Game.result(self) -> DayResult {
+pub fn Game.day_result(self) -> DayResult {
   proved require @is_over
 
-  debrief.result(@race)
+  debrief.day_result(@race)
 }
 
 // Every page, and the prompt, is the same whatever the unfelt air and the rivals' instruments hold.

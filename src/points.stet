@@ -1,4 +1,4 @@
-// What one day of a contest is worth to a pilot.
+// A pilot's result in a race: how it ranks, and what it's worth in a contest.
 import ./course
 import ./glider { Glider }
 
@@ -7,6 +7,21 @@ pub type Outcome = finished(seconds: Size) | short(km: Size)
 
 pub fn Outcome.of(flown: Glider) -> Outcome {
   if flown.status is :finished { :finished(flown.clock) } else { :short(flown.to_go()) }
+}
+
+// Finishers are ranked by time, and the rest by how near they got.
+fn Outcome.beats(self, other: Outcome) -> Bool {
+  claim result == not other.is_no_worse_than(self)
+
+  match self {
+    :finished(seconds) => if other is :finished(theirs) { seconds < theirs } else { true }
+    :short(km) => other is :short(theirs) and km < theirs
+  }
+}
+
+// Equal results share a place.
+pub fn Outcome.place(self, everybody: [Outcome]) -> Int {
+  1 + everybody.count(other => other.beats(self))
 }
 
 pub const for_fastest = 1000
@@ -46,7 +61,7 @@ pub fn Outcome.points(self, everybody: [Outcome]) -> Int {
   }
 }
 
-// Finishers are ranked by time, and the rest by how near they got.
+// This is the ranking for claims, which is kept apart from `beats`.
 pub spec fn Outcome.is_no_worse_than(self, other: Outcome) -> Bool {
   match (self, other) {
     (:finished(own), :finished(theirs)) | (:short(own), :short(theirs)) => own <= theirs

@@ -1,3 +1,8 @@
+test "finishers are placed by time and the rest by distance, and equal results share a place" {
+  everybody: List<Outcome> = [:short(9), :finished(4000), :short(0), :finished(3999), :short(0)]
+  expect everybody.map(outcome => outcome.place(everybody)) == [5, 2, 3, 1, 3]
+}
+
 test "a finisher loses a point for each full 3 seconds behind the fastest, down to 500" {
   (behind, expected) =
     each((0, 1000), (2, 1000), (3, 999), (144, 952), (1499, 501), (1500, 500), (90_000, 500))
