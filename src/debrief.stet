@@ -156,8 +156,7 @@ fn lured_by(flight: Flight, cloud: Cell) -> (Pilot, Int)? {
 
 // Says why a pilot circled. A rival's honest climb is only worth a line if it misled somebody.
 fn motive(flight: Flight, cloud: Cell, has_lured: Bool) -> List<Text> {
-  first = flight.glider.log.first_where(entry => entry.cell == cloud and entry.move is :circle)
-    else return []
+  first = flight.glider.log.first_where(entry => entry.is_circle_in(cloud)) else return []
   stay = "{flight.glider.circles_in(cloud).with_noun("circle")} from {units.metres(first.height)}"
   if flight.pilot is :player { return ["You made {stay}."] }
   if flight.diary.fakes.first_where(fake => fake.cloud == cloud) is some(fake) {

@@ -98,7 +98,7 @@ pub type Glider {
   pub readonly leg: Leg = :mill,
   pub readonly status: Status = :flying,
   pub readonly height: Int = launch_height,
-  pub readonly clock: Int = 0,  // the second of the race at which its latest move ends
+  pub readonly clock: Int = 0,  // seconds from its own start to the end of its latest move
   pub readonly log: List<Entry> = [],
   pub readonly felt: Map<Cell, Lift> = Map(),  // the thermals that it has been inside
 }
@@ -129,9 +129,7 @@ pub fn Glider.to_go(self) -> Int {
 
 pub fn Glider.is_circling(self) -> Bool { @log.last() is some(entry) and entry.move is :circle }
 
-pub fn Glider.circles_in(self, cell: Cell) -> Int {
-  @log.count(entry => entry.cell == cell and entry.move is :circle)
-}
+pub fn Glider.circles_in(self, cell: Cell) -> Int { @log.count(entry => entry.is_circle_in(cell)) }
 
 // Returns the climb that circling here gives, or none if there's no thermal.
 pub fn Glider.climb_here(self) -> Int? { @felt.get(@cell).map(lift => climb_in(lift)) }

@@ -12,30 +12,47 @@ data Options {
 
 Options is cli.Cli { day as "--day N", contest as "--contest N" }
 
-fn play(seed: Int) {
-  var game = Game.new(seed), input = io.stdin()
-  Console.print("{pages.welcome(seed)}\n\n{game.opening()}")
-  while not game.is_over {
+// A single race or a contest, in which each line gets one reply.
+trait Conversation {
+  has_ended(self) -> Bool
+  answer(edit self, line: Str) -> Text
+  hang_up(edit self) -> Text  // at the end of the input
+}
+
+Game is Conversation {
+  fn has_ended(self) -> Bool { @is_over }
+  fn answer(edit self, line: Str) -> Text { @reply(line) }
+  fn hang_up(edit self) -> Text { @end() }
+}
+
+Contest is Conversation {
+  fn has_ended(self) -> Bool { @is_over }
+  fn answer(edit self, line: Str) -> Text { @reply(line) }
+  fn hang_up(edit self) -> Text { @end() }
+}
+
+fn converse<T: Conversation>(edit conversation: T) {
+  var input = io.stdin()
+  while not conversation.has_ended() {
     reply = match input.read_line() {
-      some(line) => game.reply(line.utf8_lossy())
-      none => game.end()
+      some(line) => conversation.answer(line.utf8_lossy())
+      none => conversation.hang_up()
     }
 
     Console.print("\n{reply}")
   }
 }
 
-fn play_contest(first_day: Int, length: contest.Length) {
-  var days = Contest.new(first_day, length), input = io.stdin()
-  Console.print(days.opening())
-  while not days.is_over {
-    reply = match input.read_line() {
-      some(line) => days.reply(line.utf8_lossy())
-      none => days.end()
-    }
+fn play(seed: Int) {
+  var game = Game.new(seed)
+  Console.print("{pages.welcome(seed)}\n\n{game.opening()}")
+  converse(edit game)
+}
 
-    Console.print("\n{reply}")
-  }
+fn play_contest(first_day: Int, length: contest.Length) {
+  var days = Contest.new(first_day, length)
+  Console.print(days.opening())
+  converse(edit days)
 }
 
 fn main() -> u8 {

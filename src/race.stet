@@ -140,8 +140,11 @@ pub fn Race.new(
   Race { day, order, player: Glider.new(), field }
 }
 
-pub fn Race.player_view(self) -> View {
-  View { pilot: :player, glider: @player, chart: @day.chart, lookout: @field.lookout }
+pub fn Race.player_view(self) -> View { view_from(@player, @day, @field) }
+
+// `player_view` borrows the whole race, so code that edits the player's diary calls this instead.
+fn view_from(player: Glider, day: Day, field: Field) -> View {
+  View { pilot: :player, glider: player, chart: day.chart, lookout: field.lookout }
 }
 
 pub data Secrets { day: read Day, rivals: [Rival] }
@@ -183,14 +186,14 @@ pub fn Race.fly(edit self, move: Move, aim: Cell? = none) {
 }
 
 fn Race.note_beliefs(edit self) {
-  view = View { pilot: :player, glider: @player, chart: @day.chart, lookout: @field.lookout }
+  view = view_from(@player, @day, @field)
   @player_diary.note_beliefs(view, @player_plan.cloud())
 }
 
 pub fn Race.note_guess(edit self, cloud: Cell, climb: Int) {
   proved require not @player.felt.has(cloud)
 
-  view = View { pilot: :player, glider: @player, chart: @day.chart, lookout: @field.lookout }
+  view = view_from(@player, @day, @field)
   @player_diary.note_guess(view, cloud, climb)
 }
 
