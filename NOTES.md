@@ -90,4 +90,5 @@ README.md defines a mark, and has the rules for beliefs, `marks` and contests.
   the pilots in the same order every day.
 - The standings list equal totals in the order in which they would start.
 - In flight, `standings` repeats what followed the last debrief, so its start order and marks are today's.
+  Rule 9 covers it, and a refused `next`.
 - The end of the input in flight prints the debrief and standings that `quit` would, before it ends the contest.
